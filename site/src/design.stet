@@ -1,0 +1,55 @@
+// A design is the line drawing that the player is asked to trace.
+import ./geometry { Coordinate, Line, Point }
+
+// One tube can glow in several colors, since each part of it has its own phosphor coating.
+pub table Tint | color: Literal {
+  pink         | "#ff4f9e"
+  red          | "#ff4d42"
+  amber        | "#ffa92e"
+  green        | "#35d97a"
+  blue         | "#2cb9ff"
+  violet       | "#ab7bff"
+}
+
+pub data Stroke { line: Line, tint: Tint }
+
+// The tube runs from the electrode at `start` to the one at `end`.
+pub data Design {
+  width: Coordinate,
+  height: Coordinate,
+  strokes: List<Stroke>,
+  start: Point,
+  end: Point,
+}
+
+pub fn Design.has_stroke(self, line: Line) -> Bool {
+  @strokes.any(stroke => stroke.line.matches(line))
+}
+
+// A corner is any point where a stroke ends.
+pub fn Design.has_corner(self, spot: Point) -> Bool {
+  @strokes.any(stroke => stroke.line.ends_at(spot))
+}
+
+// Joins the dots of a path such as "0,0 4,0 4,3". A semicolon lifts the pen. Paths are only written
+// in the source, so one that can't be read is a bug.
+pub fn draw(tint: Tint, path: Str) -> List<Stroke> {
+  var strokes = List<Stroke>()
+  for part in path.split(';') {
+    dots = points(part)
+    for i in 1..dots.size {
+      strokes.push(Stroke { line: geometry.line(dots[i - 1], dots[i]), tint })
+    }
+  }
+
+  strokes
+}
+
+pub fn points(path: Str) -> List<Point> {
+  path.words().list().map(pair => {
+    (x, y) = pair.cut(',')
+    geometry.point(coordinate(x), coordinate(y else ""))
+  })
+}
+
+fn coordinate(text: Str) -> Coordinate { text.to_int() else panic("a path has a bad number") }

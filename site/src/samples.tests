@@ -1,0 +1,29 @@
+// Small designs and tubes that several tests use.
+import ./design { Design, draw, points }
+import ./geometry { point }
+import ./tube { Layer, Tube }
+
+// A plus sign centered on (20, 20), which runs from its left arm to its right one. A separate bar
+// stands 2 cm beyond the right arm.
+pub fn plus_sign() -> Tube {
+  Tube(Design {
+    width: 50,
+    height: 40,
+    strokes: draw(:pink, "10,20 20,20 30,20; 20,10 20,20 20,30") + draw(:blue, "32,20 32,30"),
+    start: point(10, 20),
+    end: point(30, 20),
+  })
+}
+
+// Follows a path such as "20,20 ~20,10" on the plus sign, where ~ marks a move on the rear layer.
+pub fn traced(path: Str) -> Tube {
+  var tube = plus_sign()
+  for word in path.words() {
+    layer: Layer = if word.starts_with("~") { :rear } else { :front }
+    tube.extend(points(word.replace("~", ""))[0], layer)
+  }
+
+  tube
+}
+
+pub const whole_plus_sign = "20,20 20,30 ~32,30 32,20 ~20,10 20,20 30,20"

@@ -1,0 +1,146 @@
+// The tube, and the rules of the craft. They're claims on the type, and other files can't write its
+// fields, so no tube anywhere in the page can break them.
+import ./design { Design }
+import ./geometry { Line, Pass, Point, collide, distance_squared }
+
+// The least room between two bends, in centimeters.
+pub const bend_gap = 3
+
+// The front glows, and the rear is blacked out.
+pub type Layer = front | rear
+
+pub data Stretch { line: Line, layer: Layer }
+
+pub type Refusal =
+  | off_the_drawing
+  | already_lit
+  | runs_into(other: Line)
+  | crosses_at(pass: Pass)
+  | too_close(other: Point)
+
+pub type Tube { pub readonly design: Frozen<Design>, pub readonly stretches: List<Stretch> }
+  // It's one continuous tube, from the first electrode.
+  claim if @stretches.size > 0 { @stretches[0].line.from == @design.start }
+  claim every i in 1..@stretches.size { @stretches[i].line.from == @stretches[i - 1].line.to }
+  // Only the design's strokes glow, and none is lit twice.
+  claim every stretch in @stretches { stretch.layer == :rear or @design.has_stroke(stretch.line) }
+  claim every stroke in @design.strokes { @stretches.count(it => it.lights(stroke.line)) <= 1 }
+  // On one layer, the glass doesn't cross itself along a stretch, or where two stretches join.
+  claim every j in 0..@stretches.size {
+    every i in 0..j { not @stretches[i].blocks(@stretches[j]) }
+  }
+  claim every j in 1..@stretches.size {
+    every i in 1..j {
+      not joints_cross(@stretches[i - 1], @stretches[i], @stretches[j - 1], @stretches[j])
+    }
+  }
+  // No bend is close to the next one along the glass.
+  claim every stretch in @stretches { not are_close(stretch.line.from, stretch.line.to) }
+  // Nor is it close to any other, unless the drawing itself has corners at both.
+  claim every j in 0..@stretches.size {
+    every i in 0..j {
+      not are_crowded(@design, @stretches[i].line.to, @stretches[j].line.to)
+    }
+  }
+
+pub fn Stretch.lights(self, stroke: Line) -> Bool { @layer == :front and @line.matches(stroke) }
+
+fn Stretch.blocks(self, other: Stretch) -> Bool {
+  @layer == other.layer and collide(@line, other.line)
+}
+
+pub fn joint(first: Stretch, second: Stretch) -> Pass {
+  Pass { before: first.line.from, at: first.line.to, after: second.line.to }
+}
+
+// Whether the joint of `a` and `b` is crossed, on its own layer, by the joint of `c` and `d`.
+fn joints_cross(a: Stretch, b: Stretch, c: Stretch, d: Stretch) -> Bool {
+  a.line.to == c.line.to
+    and a.layer == b.layer
+    and b.layer == c.layer
+    and c.layer == d.layer
+    and joint(a, b).is_crossed_by(joint(c, d))
+}
+
+pub fn are_close(a: Point, b: Point) -> Bool {
+  claim result == ((a.x - b.x) * (a.x - b.x) + (a.y - b.y) * (a.y - b.y) < 9)
+
+  distance_squared(a, b) < bend_gap * bend_gap
+}
+
+fn are_crowded(design: Design, a: Point, b: Point) -> Bool {
+  are_close(a, b) and not (design.has_corner(a) and design.has_corner(b))
+}
+
+pub fn Tube.new(take design: Design) -> Tube { Tube { design: Frozen.of(design), stretches: [] } }
+
+// The open end, where the next stretch begins.
+pub fn Tube.tip(self) -> Point { @stretches.last()?.line.to else @design.start }
+
+pub fn Tube.is_lit(self, stroke: Line) -> Bool { @stretches.any(it => it.lights(stroke)) }
+
+pub fn Tube.is_finished(self) -> Bool {
+  spec is_all_lit_once = every stroke in @design.strokes {
+    @stretches.count(it => it.lights(stroke.line)) == 1
+  }
+
+  claim result == (is_all_lit_once and @tip() == @design.end)
+
+  @tip() == @design.end and @design.strokes.all(stroke => @is_lit(stroke.line))
+}
+
+pub fn Tube.stretch_to(self, to: Point, layer: Layer) -> Stretch {
+  Stretch { line: geometry.line(@tip(), to), layer }
+}
+
+// Adds a stretch from the tip, or fails with the reason why it can't be made.
+pub fn Tube.extend(edit self, to: Point, layer: Layer) {
+  claim succeeds == (old @refusal(to, layer) is none)
+  claim if succeeds { @stretches == old @stretches + [old @stretch_to(to, layer)] }
+  claim if fails { identical(self, old self) }
+  claim identical(@design, old @design)
+
+  if @refusal(to, layer) is some(refusal) { fail refusal }
+  @stretches.push(@stretch_to(to, layer))
+}
+
+pub fn Tube.refusal(self, to: Point, layer: Layer) -> Refusal? {
+  // The bend that's blamed really is too close.
+  claim if result is some(:too_close(other)) { are_close(other, to) }
+
+  next = @stretch_to(to, layer)
+  if layer == :front and not @design.has_stroke(next.line) { return :off_the_drawing }
+  if layer == :front and @is_lit(next.line) { return :already_lit }
+  if @bend_near(to) is some(other) { return :too_close(other) }
+  if @stretches.first_where(it => it.blocks(next)) is some(other) { return :runs_into(other.line) }
+  if @joint_crossed_by(next) is some(pass) { return :crosses_at(pass) }
+  none
+}
+
+// Finds a bend that leaves no room for one at `spot`.
+fn Tube.bend_near(self, spot: Point) -> Point? {
+  if are_close(@tip(), spot) { return @tip() }
+  if @stretches.first_where(it => are_crowded(@design, it.line.to, spot)) is some(stretch) {
+    return stretch.line.to
+  }
+
+  // Every corner will need a bend in the end. Crowding one now would spoil the sign, and the player
+  // wouldn't find out until much later.
+  for stroke in @design.strokes {
+    if are_crowded(@design, stroke.line.from, spot) { return stroke.line.from }
+    if are_crowded(@design, stroke.line.to, spot) { return stroke.line.to }
+  }
+
+  none
+}
+
+fn Tube.joint_crossed_by(self, next: Stretch) -> Pass? {
+  last = try @stretches.last()
+  for i in 1..@stretches.size {
+    if joints_cross(@stretches[i - 1], @stretches[i], last, next) {
+      return joint(@stretches[i - 1], @stretches[i])
+    }
+  }
+
+  none
+}
