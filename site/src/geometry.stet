@@ -12,7 +12,7 @@ pub data Line { from: Point, to: Point }
 pub fn line(from: Point, to: Point) -> Line { Line { from, to } }
 
 // Seen from `origin`, this is positive if `b` is clockwise of `a`, and zero if they're in line.
-fn cross(origin: Point, a: Point, b: Point) -> Int {
+pub fn cross(origin: Point, a: Point, b: Point) -> Int {
   (a.x - origin.x) * (b.y - origin.y) - (a.y - origin.y) * (b.x - origin.x)
 }
 
