@@ -31,6 +31,17 @@ pub fn Design.has_corner(self, spot: Point) -> Bool {
   @strokes.any(stroke => stroke.line.ends_at(spot))
 }
 
+pub fn Design.corners(self) -> List<Point> {
+  var corners = List<Point>()
+  for stroke in @strokes {
+    for spot in [stroke.line.from, stroke.line.to] {
+      if not corners.has(spot) { corners.push(spot) }
+    }
+  }
+
+  corners
+}
+
 // Joins the dots of a path such as "0,0 4,0 4,3". A semicolon lifts the pen. Paths are only written
 // in the source, so one that can't be read is a bug.
 pub fn draw(tint: Tint, path: Str) -> List<Stroke> {

@@ -1,7 +1,7 @@
 // Small designs and tubes that several tests use.
 import ./design { Design, draw, points }
-import ./geometry { point }
-import ./tube { Layer, Tube }
+import ./geometry { collide, point }
+import ./tube { Layer, Tube, are_close }
 
 // A plus sign centered on (20, 20), which runs from its left arm to its right one. A separate bar
 // stands 2 cm beyond the right arm.
@@ -27,3 +27,14 @@ pub fn traced(path: Str) -> Tube {
 }
 
 pub const whole_plus_sign = "20,20 20,30 ~32,30 32,20 ~20,10 20,20 30,20"
+
+// A design can only be traced if each stroke is long enough, and meets others just at its ends.
+pub fn expect_traceable(design: Design) {
+  expect design.has_corner(design.start) and design.has_corner(design.end)
+  expect design.start != design.end
+  expect design.corners().all(it => 3 < it.x < design.width - 3 and 3 < it.y < design.height - 3)
+  for i, stroke in design.strokes {
+    expect not are_close(stroke.line.from, stroke.line.to)
+    for other in design.strokes[..i] { expect not collide(stroke.line, other.line) }
+  }
+}
