@@ -104,6 +104,8 @@ pub fn Tube.extend(edit self, to: Point, layer: Layer) {
   @stretches.push(@stretch_to(to, layer))
 }
 
+pub fn Tube.retract(edit self) { _ = @stretches.pop() }
+
 pub fn Tube.refusal(self, to: Point, layer: Layer) -> Refusal? {
   // The bend that's blamed really is too close.
   claim if result is some(:too_close(other)) { are_close(other, to) }

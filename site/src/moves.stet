@@ -1,0 +1,114 @@
+// What a click, a drag or an arrow key means. Whether it's allowed is for the tube to say.
+import ./design { Design }
+import ./geometry { Line, Point, line, point }
+import ./spot { Spot }
+import ./tube { Tube, are_close, joint }
+
+// How near the pointer has to be, in centimeters.
+const corner_snap = 2.2
+const stroke_snap = 0.9
+const drag_slack = 2.8
+
+// Takes the tube straight to `target`. It glows if unlit strokes lead all the way there, and
+// otherwise it goes behind.
+pub fn reach(take tube: Tube, target: Point, stays_behind: Bool = false) -> Tube {
+  if not stays_behind and corners_to_light(tube, target) is some(corners) {
+    for corner in corners { tube.extend(corner, :front) }
+  } else {
+    if only_lengthens(tube, target) { tube.retract() }
+    tube.extend(target, :rear)
+  }
+
+  tube
+}
+
+fn corners_to_light(tube: Tube, target: Point) -> List<Point>? {
+  var corners = List<Point>(), at = tube.tip()
+  while at != target {
+    ahead = line(at, target)
+    stroke = try strokes_from(tube.design, at)
+      .first_where(it => { it.to == target or ahead.passes_through(it.to) })
+    if tube.is_lit(stroke) { return none }
+    at = stroke.to
+    corners.push(at)
+  }
+
+  corners
+}
+
+// Going straight on at the rear makes no bend, so the old tip mustn't be counted as one. A join is
+// kept at a corner if there's room, since other glass may touch it there.
+fn only_lengthens(tube: Tube, target: Point) -> Bool {
+  last = tube.stretches.last() else return false
+  last.layer == :rear
+    and joint(last, tube.stretch_to(target, :rear)).is_straight()
+    and (are_close(tube.tip(), target) or not tube.design.has_corner(tube.tip()))
+}
+
+// The strokes that meet at `corner`, each turned to lead away from it.
+fn strokes_from(design: Design, corner: Point) -> List<Line> {
+  design.strokes.filter(it => it.line.ends_at(corner)).map(stroke => {
+    if stroke.line.from == corner { stroke.line } else { stroke.line.reversed() }
+  })
+}
+
+// The corners that can be reached by lighting one stroke.
+pub fn next_corners(tube: Tube) -> List<Point> {
+  ends = strokes_from(tube.design, tube.tip()).map(stroke => stroke.to)
+  ends.filter(end => tube.refusal(end, :front) is none)
+}
+
+// The point that a click stands for: a corner, an end of an unlit stroke, or else bare paper.
+pub fn aim(tube: Tube, pointer: Spot) -> Point {
+  design = tube.design
+  if design.corners().min_by(it => pointer.distance(Spot(it))) is some(corner) {
+    if pointer.distance(Spot(corner)) <= corner_snap { return corner }
+  }
+
+  for stroke in design.strokes.map(it => it.line) {
+    if pointer.distance_to_line(stroke) > stroke_snap or tube.is_lit(stroke) { continue }
+    ends = [stroke.from, stroke.to].filter(end => end != tube.tip())
+    if ends.min_by(end => pointer.distance(Spot(end))) is some(end) { return end }
+  }
+
+  on_sheet(design, pointer)
+}
+
+pub fn on_sheet(design: Design, spot: Spot) -> Point {
+  x = spot.x.round().to_int_clamped(1, design.width - 1)
+  y = spot.y.round().to_int_clamped(1, design.height - 1)
+  point(x, y)
+}
+
+// The corner that a drag has come to, if it has followed an unlit stroke nearly to its end.
+pub fn dragged_to(tube: Tube, pointer: Spot) -> Point? {
+  stroke = try strokes_from(tube.design, tube.tip()).min_by(it => pointer.distance_to_line(it))
+  if tube.is_lit(stroke) or pointer.distance_to_line(stroke) > drag_slack { return none }
+
+  end = Spot(stroke.to)
+  near_enough = min(drag_slack, 0.4 * Spot(stroke.from).distance(end))
+  if pointer.nearest_on(stroke).distance(end) <= near_enough { stroke.to } else { none }
+}
+
+pub table Direction | dx: Int | dy: Int {
+  left              | -1      | 0
+  right             | 1       | 0
+  up                | 0       | -1
+  down              | 0       | 1
+}
+
+// The corner that an arrow key goes to. One that's straight ahead beats a nearer one to the side.
+pub fn corner_toward(design: Design, from: Point, direction: Direction) -> Point? {
+  ranked = design.corners().filter_map(corner => {
+    (dx, dy) = (corner.x - from.x, corner.y - from.y)
+    ahead = dx * direction.dx + dy * direction.dy
+    aside = dx * direction.dy - dy * direction.dx
+    if ahead > 0 { some((ahead * ahead + 3 * aside * aside, corner)) } else { none }
+  })
+
+  ranked.min_by(it => it.0).map(it => it.1)
+}
+
+pub fn nudged(design: Design, from: Point, direction: Direction) -> Point {
+  on_sheet(design, Spot { x: F64(from.x + direction.dx), y: F64(from.y + direction.dy) })
+}

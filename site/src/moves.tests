@@ -1,0 +1,56 @@
+import ./pictures { Picture }
+import ./samples { plus_sign, traced }
+import ./tube { Refusal }
+
+test "a move lights the unlit strokes that it follows, and a jump or a repeat goes behind" {
+  expect reach(plus_sign(), point(30, 20)) == traced("20,20 30,20")
+  expect reach(plus_sign(), point(20, 10)) == traced("~20,10")
+  expect reach(plus_sign(), point(25, 20)) == traced("~25,20")
+  expect reach(traced("20,20"), point(10, 20)) == traced("20,20 ~10,20")
+  expect reach(plus_sign(), point(20, 20), stays_behind: true) == traced("~20,20")
+}
+
+test "going a little further in a straight line isn't a bend, but turning is" {
+  expect reach(traced("~10,10"), point(10, 9)) == traced("~10,9")
+  expect reach(traced("~30,20"), point(32, 20)) == traced("~32,20")
+  expect reach(traced("~10,10"), point(11, 9)) fails Refusal.too_close(_)
+}
+
+test "a click snaps to a corner, then to an unlit stroke's end, and then to the grid" {
+  tube = traced("20,20")
+  expect aim(tube, Spot { x: 31.2, y: 19.0 }) == point(32, 20)
+  expect aim(tube, Spot { x: 20.4, y: 23.0 }) == point(20, 30)
+  expect aim(tube, Spot { x: 32.0, y: 26.0 }) == point(32, 30)
+  expect aim(tube, Spot { x: 15.2, y: 19.7 }) == point(15, 20)
+  expect aim(tube, Spot { x: -8.0, y: 900.0 }) == point(1, 39)
+}
+
+test "a drag lights a stroke only near its far end, and never a second time" {
+  tube = traced("20,20")
+  expect dragged_to(tube, Spot { x: 21.0, y: 25.0 }) is none
+  expect dragged_to(tube, Spot { x: 21.0, y: 28.0 }) == point(20, 30)
+  expect dragged_to(tube, Spot { x: 24.0, y: 30.0 }) is none
+  expect dragged_to(tube, Spot { x: 10.0, y: 20.0 }) is none
+}
+
+test "a corner isn't offered if the tube would cross itself to get there" {
+  expect next_corners(traced("20,20")).size == 3
+  expect next_corners(traced("20,20 30,20 ~20,10 20,20")).is_empty()
+}
+
+test "the arrow keys can get to every corner of every picture" {
+  for picture in Picture.all {
+    design = picture.design()
+    var found: List<Point> = [design.start], next = 0
+    while next < found.size {
+      for direction in Direction.all {
+        corner = corner_toward(design, found[next], direction) else continue
+        if not found.has(corner) { found.push(corner) }
+      }
+
+      next += 1
+    }
+
+    expect found.size == design.corners().size
+  }
+}
