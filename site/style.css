@@ -7,6 +7,7 @@
   --pencil: #5d5347;
   --blackout: #221d28;
   --alarm: #d81e1e;
+  --panel: #1e1826;
   --radius: 10px;
 }
 

@@ -1,17 +1,38 @@
-import ./pattern { Corners, Electrode, Paper, Pencil }
-import ./pictures { Picture }
-import ./tube { Tube }
+import widgets/shortcuts
+import widgets/tooltips { Tooltips }
+import ./advice
+import ./bench
+import ./board { Board }
+import ./controls { Controls }
 
-view Page(sign: Picture = :flamingo) at "/" {
-  design = sign.design()
+var listener = shortcuts.Listener()
 
-  <main class="dark">
-    <svg viewBox="0 0 {design.width} {design.height}" height="700" style.background="var(--paper)">
-      <Paper/>
-      <Pencil tube={Tube(design)}/>
-      <Corners design={design}/>
-      <Electrode spot={design.start} letter="A"/>
-      <Electrode spot={design.end} letter="B"/>
-    </svg>
-  </main>
+view Page() {
+  <div
+    class="workshop dark"
+    on.keydown={
+      if @listener.press(event, controls.commands) is some(order) { controls.obey(order) }
+    }
+  >
+    <header>
+      <h1>"One Tube " <em>"Flamingo"</em></h1>
+      <p class="muted">"Bend a whole neon sign from a single tube, as cheaply as you can."</p>
+    </header>
+    <main>
+      <Advice/>
+      <div class="stage"><Board/></div>
+      <Controls/>
+    </main>
+    <Tooltips/>
+  </div>
+}
+
+view Advice() {
+  <p id="advice" role="status" class.refused={bench.refused is not none}>
+    if bench.refused is some(refused) {
+      {refused.explanation()}
+    } else {
+      {advice.next_step(bench.work)}
+    }
+  </p>
 }

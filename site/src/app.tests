@@ -1,11 +1,77 @@
 import test_tabs { css, open_tab }
+import ./playing { advice_text, click_along, drawn, layers, point_along }
 
 with test_tabs
 
-test "the pattern shows each stroke, each corner and both electrodes" {
-  tab = open_tab("/?sign=heart")
-  expect tab.count(css(".unlit")) == 23
-  expect tab.count(css(".corner")) == 24
-  expect tab.attribute(css(".electrode", text: "A"), "transform") == "translate(6 43)"
-  expect tab.attribute(css(".electrode", text: "B"), "transform") == "translate(57 15)"
+test "the page opens on the flamingo's pattern, with the tip at electrode A" {
+  tab = open_tab("/")
+  expect tab.count(css(".unlit")) == 44 and tab.count(css(".corner")) == 45
+  expect tab.attribute(css(".electrode", text: "A"), "transform") == "translate(11 22)"
+  expect tab.attribute(css(".electrode", text: "B"), "transform") == "translate(56 69)"
+  expect drawn(tab, ".tip") == "11,22" and tab.count(css(".offer")) == 2
+  expect tab.is_disabled("Undo") and tab.is_disabled("Start over")
+}
+
+test "clicks light strokes, and send jumps and repeats behind, as the preview says" {
+  tab = open_tab("/")
+  point_along(tab, "10,14")
+  expect tab.count(css(".to-front")) == 1
+  click_along(tab, "10,14 15,9 15,9")
+  expect layers(tab) == (2, 0) and tab.count(css(".unlit")) == 42
+
+  point_along(tab, "21,8")
+  expect tab.count(css(".to-rear")) == 1
+  click_along(tab, "21,8")
+  expect drawn(tab, "#board .rear", names: "d") == "M15.00,9.00 L21.00,8.00"
+  click_along(tab, "24,8")
+  expect advice_text(tab).starts_with("Nothing more can be lit from here.")
+  click_along(tab, "21,8")
+  expect layers(tab) == (3, 2)
+}
+
+test "a bend that's too close is refused, and both bends are marked until the next move" {
+  tab = open_tab("/")
+  click_along(tab, "45,38 51,31")
+  point_along(tab, "53,29")
+  expect tab.count(css(".to-nowhere")) == 1
+  click_along(tab, "53,29")
+  expect advice_text(tab).ends_with("bends would be 2.8 cm apart, and they need 3 cm.")
+  expect drawn(tab, ".other-bend") == "51,31" and drawn(tab, ".new-bend") == "53,29"
+  expect layers(tab) == (1, 1)
+
+  click_along(tab, "57,31 53,29")
+  expect layers(tab) == (1, 3) and tab.count(css(".fault")) == 0
+}
+
+test "a jump across another is refused, and the glass in the way is marked" {
+  tab = open_tab("/")
+  click_along(tab, "31,17 32,10 25,25")
+  expect advice_text(tab).starts_with("That would run into the marked glass")
+  expect drawn(tab, ".obstacle", names: "x1 y1 x2 y2") == "11,22,31,17"
+  expect drawn(tab, ".tip") == "32,10"
+}
+
+test "one leg can't cross the other at the knee, but it can go behind" {
+  tab = open_tab("/")
+  click_along(tab, "31,67 36,69 36,45 42,45 50,54 36,57 30,58")
+  expect advice_text(tab).starts_with("The tube would cross itself")
+  expect drawn(tab, ".room") == "36,57" and layers(tab) == (6, 1)
+
+  tab.click("Go behind")
+  click_along(tab, "30,58 36,57")
+  expect layers(tab) == (7, 2)
+}
+
+test "moves can be undone and redone, and so can starting over" {
+  tab = open_tab("/")
+  click_along(tab, "10,14 15,9")
+  tab.click("Undo")
+  expect drawn(tab, ".tip") == "10,14"
+  tab.click("Redo")
+  tab.click("Start over")
+  expect layers(tab) == (0, 0)
+  tab.press("ctrl+z")
+  expect layers(tab) == (2, 0)
+  click_along(tab, "19,4")
+  expect tab.is_disabled("Redo")
 }

@@ -1,0 +1,40 @@
+// What the page says about the work in hand.
+import ./geometry { Line, line }
+import ./moves
+import ./tube { Refusal, Tube, bend_gap }
+
+pub data Refused { attempt: Line, reason: Refusal }
+
+pub fn centimeters(millimeters: Int) -> Text { "{millimeters / 10}.{millimeters % 10} cm" }
+
+pub fn Refused.explanation(self) -> Text {
+  match @reason {
+    :too_close(other) => {
+      gap = centimeters(line(other, @attempt.to).millimeters())
+      "Too tight: the two marked bends would be {gap} apart, and they need {bend_gap} cm."
+    }
+    :runs_into(_) =>
+      "That would run into the marked glass, on the same layer. Go round it, or undo."
+    :crosses_at(_) =>
+      "The tube would cross itself at the marked corner. Turn away, or change layer."
+    :already_lit => "That stroke is already lit."
+    :off_the_drawing => "Only the drawing's own strokes can glow."
+  }
+}
+
+pub fn next_step(tube: Tube) -> Str {
+  if tube.is_finished() { return "One tube, from A to B, with every stroke lit once." }
+  if tube.stretches.is_empty() {
+    return "Start at electrode A. Drag along the dashed lines, or click from corner to corner."
+  }
+
+  if tube.design.strokes.all(it => tube.is_lit(it.line)) {
+    return "Every stroke is lit. Bring the tube to electrode B to switch on."
+  }
+
+  if moves.next_corners(tube).is_empty() {
+    return "Nothing more can be lit from here. Click another corner to jump there behind the sign."
+  }
+
+  "Light every stroke once, and finish at B. Jumps and repeats go behind, and waste glass."
+}

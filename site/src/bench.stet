@@ -1,0 +1,49 @@
+// The state of the sign that's being bent, and everything that changes it.
+import extra/undo
+import ./advice { Refused }
+import ./geometry { Point, line }
+import ./moves
+import ./pictures { Picture }
+import ./tube { Tube }
+
+pub var work = Tube(Picture.flamingo.design())
+pub var history = undo.History<Tube>.new()
+pub var refused: Refused? = none
+
+// If this is on, the next move goes behind even along an unlit stroke.
+pub var stays_behind = false
+
+// Takes the tube to `target`, or else shows why it can't go there.
+pub fn go_to(target: Point) {
+  if @work.is_finished() or target == @work.tip() { return }
+  next = moves.reach(@work, target, stays_behind: @stays_behind) catch reason {
+    @refused = Refused { attempt: line(@work.tip(), target), reason }
+    return
+  }
+
+  change_to(next)
+}
+
+pub fn start_over() { change_to(Tube(@work.design)) }
+
+pub fn toggle_behind() { @stays_behind = not @stays_behind }
+
+pub fn step_back() {
+  @history.undo(edit @work)
+  after_change()
+}
+
+pub fn step_forward() {
+  @history.redo(edit @work)
+  after_change()
+}
+
+fn change_to(take next: Tube) {
+  @history.record(replace(edit @work, next))
+  after_change()
+}
+
+fn after_change() {
+  @refused = none
+  @stays_behind = false
+}

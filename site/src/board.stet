@@ -1,0 +1,51 @@
+// The sheet that the player bends the tube on.
+import ./bench
+import ./design { Design }
+import ./glass { Glass }
+import ./hand
+import ./marks { Fault, Preview, Tip }
+import ./pattern { Corners, Electrode, Paper, Pencil }
+import ./spot { Spot }
+
+pub view Board() {
+  tube = bench.work
+  design = tube.design
+
+  <svg
+    id="board"
+    viewBox="0 0 {design.width} {design.height}"
+    role="application"
+    aria-label="The pattern"
+    on.pointerdown={if event.button == 0 { hand.press(event.id, on_paper(design, event)) }}
+    on.pointermove={hand.move(event.id, on_paper(design, event))}
+    on.pointerup={hand.release(event.id, is_on_board: is_inside(event))}
+    on.pointercancel={hand.release(event.id, is_on_board: false)}
+    on.pointerleave={hand.leave()}
+  >
+    <Paper/>
+    <Pencil tube={tube}/>
+    <Corners design={design}/>
+    <Glass tube={tube}/>
+    if hand.target is some(target) and target != tube.tip() {
+      <Preview tube={tube} target={target} stays_behind={bench.stays_behind}/>
+    }
+    <Tip tube={tube}/>
+    <Electrode spot={design.start} letter="A"/>
+    <Electrode spot={design.end} letter="B"/>
+    if bench.refused is some(refused) { <Fault refused={refused}/> }
+  </svg>
+}
+
+// The design is scaled to fit the element, and centered in it.
+fn on_paper(design: Design, event: PointerEvent) -> Spot {
+  (width, height) = (F64(design.width), F64(design.height))
+  scale = min(event.width / width, event.height / height)
+  Spot {
+    x: (event.x - event.width / 2.0) / scale + width / 2.0,
+    y: (event.y - event.height / 2.0) / scale + height / 2.0,
+  }
+}
+
+fn is_inside(event: PointerEvent) -> Bool {
+  0.0 <= event.x <= event.width and 0.0 <= event.y <= event.height
+}

@@ -1,0 +1,49 @@
+// What's drawn over the glass: where the tube can go, and why it couldn't.
+import ./advice { Refused }
+import ./geometry { Point, line }
+import ./moves
+import ./pattern { Segment }
+import ./tube { Tube, bend_gap }
+
+view Ring(at: Point, radius: F64, ...circle) {<circle cx={at.x} cy={at.y} r={radius} .../>}
+
+pub view Tip(tube: Tube) {
+  for i, corner in moves.next_corners(tube) key i {
+    <Ring at={corner} radius={0.95} class="offer"/>
+  }
+  <Ring at={tube.tip()} radius={2.1} class="heat"/>
+  <Ring at={tube.tip()} radius={0.8} class="tip"/>
+}
+
+// A faint copy of the stretch that a click would make.
+pub view Preview(tube: Tube, target: Point, stays_behind: Bool) {
+  <g class="preview to-{outcome(tube, target, stays_behind)}">
+    <Segment along={line(tube.tip(), target)} class="ghost-stretch"/>
+    <Ring at={target} radius={1.3} class="target"/>
+  </g>
+}
+
+fn outcome(tube: Tube, target: Point, stays_behind: Bool) -> Literal {
+  next = moves.reach(tube, target, stays_behind: stays_behind) catch _ { return "nowhere" }
+  if next.stretches.last()?.layer == some(:rear) { "rear" } else { "front" }
+}
+
+pub view Fault(refused: Refused) {
+  <g class="fault">
+    <Segment along={refused.attempt} class="attempt"/>
+    match refused.reason {
+      :too_close(other) => {
+        <Ring at={other} radius={F64(bend_gap)} class="room"/>
+        <Ring at={other} radius={0.8} class="crowded other-bend"/>
+        <Ring at={refused.attempt.to} radius={0.8} class="crowded new-bend"/>
+      }
+      :runs_into(other) => <Segment along={other} class="obstacle"/>
+      :crosses_at(pass) => {
+        <Segment along={line(pass.before, pass.at)} class="obstacle"/>
+        <Segment along={line(pass.at, pass.after)} class="obstacle"/>
+        <Ring at={pass.at} radius={2.0} class="room"/>
+      }
+      :already_lit | :off_the_drawing => {}
+    }
+  </g>
+}
