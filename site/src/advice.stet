@@ -1,5 +1,5 @@
 // What the page says about the work in hand.
-import ./geometry { Line, line }
+import ./geometry { Line, Point, line }
 import ./moves
 import ./tube { Refusal, Tube, bend_gap }
 
@@ -37,4 +37,15 @@ pub fn next_step(tube: Tube) -> Str {
   }
 
   "Light every stroke once, and finish at B. Jumps and repeats go behind, and waste glass."
+}
+
+// This tells a screen reader what the preview shows.
+pub fn describe_aim(tube: Tube, target: Point, stays_behind: Bool) -> Text {
+  place = "{target.x} across, {target.y} down"
+  if target == tube.tip() { return "{place}: the tip." }
+  match moves.layer_to(tube, target, stays_behind) {
+    some(:front) => "{place}: lit."
+    some(:rear) => "{place}: behind."
+    none => "{place}: refused."
+  }
 }

@@ -1,4 +1,5 @@
 // The sheet that the player bends the tube on.
+import ./advice
 import ./bench
 import ./design { Design }
 import ./glass { Glass }
@@ -15,11 +16,13 @@ pub view Board() {
     id="board"
     viewBox="0 0 {design.width} {design.height}"
     role="application"
-    aria-label="The pattern"
+    tabindex="0"
+    aria-label="The pattern. Aim with the arrow keys, and press Enter to take the tube there."
+    on.keydown={take_key(event)}
     on.pointerdown={if event.button == 0 { hand.press(event.id, on_paper(design, event)) }}
     on.pointermove={hand.move(event.id, on_paper(design, event))}
     on.pointerup={hand.release(event.id, is_on_board: is_inside(event))}
-    on.pointercancel={hand.release(event.id, is_on_board: false)}
+    on.pointercancel={hand.let_go()}
     on.pointerleave={hand.leave()}
   >
     <Paper/>
@@ -34,6 +37,24 @@ pub view Board() {
     <Electrode spot={design.end} letter="B"/>
     if bench.refused is some(refused) { <Fault refused={refused}/> }
   </svg>
+  <p class="sr-only" id="aim" aria-live="polite">
+    if hand.target is some(target) { {advice.describe_aim(tube, target, bench.stays_behind)} }
+  </p>
+}
+
+fn take_key(event: KeyEvent) {
+  if event.alt or event.ctrl or event.meta { return }
+  match event.key {
+    "ArrowLeft" => hand.steer(:left, is_fine: event.shift)
+    "ArrowRight" => hand.steer(:right, is_fine: event.shift)
+    "ArrowUp" => hand.steer(:up, is_fine: event.shift)
+    "ArrowDown" => hand.steer(:down, is_fine: event.shift)
+    "Enter" | " " => hand.confirm()
+    "Escape" => hand.let_go()
+    else => return
+  }
+
+  event.prevent_default()
 }
 
 // The design is scaled to fit the element, and centered in it.

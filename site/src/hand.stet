@@ -1,26 +1,91 @@
 // The player's hand on the board: what it's aiming at, and the press that's under way.
 import ./bench
 import ./geometry { Point }
-import ./moves
+import ./moves { Direction }
 import ./spot { Spot }
 
+// A press that strays less than this many centimeters is still a click.
+const wobble = 1.2
+
+// A fast drag arrives as a few long moves, so each is followed in steps of about this length.
+const stride = 0.5
+
+// A drag is `aiming` until it changes the tube. Letting go then makes no further move, so a hand
+// that has slipped off the line doesn't waste any glass.
+type Stage = clicking | aiming | tracing | spent
+
+data Press { pointer: Int, at: Spot, stage: Stage = :clicking }
+
 pub var target: Point? = none
-var held_pointer: Int? = none
+var held: Press? = none
 
 pub fn press(pointer: Int, at: Spot) {
-  @held_pointer = pointer
+  // A second finger is more likely a pinch or a palm than a move.
+  if @held is some(first) and first.pointer != pointer { return let_go() }
+  @held = Press { pointer, at }
   @target = moves.aim(bench.work, at)
 }
 
-pub fn move(pointer: Int, at: Spot) {
-  if (@held_pointer else pointer) == pointer { @target = moves.aim(bench.work, at) }
+pub fn move(pointer: Int, to: Spot) {
+  if @held is some(held) {
+    if held.pointer != pointer { return }
+    if held.stage == :clicking and held.at.distance(to) < wobble { return }
+    stage = if held.stage == :clicking { begin_drag(held.at) } else { held.stage }
+    @held = Press { pointer, at: to, stage: follow(stage, held.at, to) }
+  }
+
+  is_aiming = @held?.stage is none | some(:aiming)
+  @target = if is_aiming { moves.aim(bench.work, to) } else { none }
 }
 
 pub fn release(pointer: Int, is_on_board: Bool) {
-  if @held_pointer != pointer { return }
+  if @held?.pointer != pointer { return }
   if is_on_board and @target is some(target) { bench.go_to(target) }
-  @held_pointer = none
-  @target = none
+  let_go()
 }
 
 pub fn leave() { @target = none }
+
+// Drops the press, if there is one, without making its move.
+pub fn let_go() {
+  @held = none
+  @target = none
+}
+
+// Dragging from another corner is like lifting a pen, so the tube first goes there.
+fn begin_drag(origin: Spot) -> Stage {
+  corner = moves.corner_near(bench.work.design, origin) else return :aiming
+  if corner == bench.work.tip() { return :aiming }
+  bench.go_to(corner)
+  if bench.refused is none { :tracing } else { :spent }
+}
+
+fn follow(stage: Stage, from: Spot, to: Spot) -> Stage {
+  if stage == :spent or bench.stays_behind { return stage }
+
+  var next_stage = stage
+  steps = (from.distance(to) / stride).to_int_clamped(1, 400)
+  for step in 1..=steps {
+    corner = moves.dragged_to(bench.work, from.toward(to, F64(step) / F64(steps))) else continue
+    bench.go_to(corner)
+    next_stage = :tracing
+  }
+
+  next_stage
+}
+
+// An arrow key moves the aim to the next corner, or by one centimeter if `is_fine`.
+pub fn steer(direction: Direction, is_fine: Bool) {
+  design = bench.work.design
+  from = @target else bench.work.tip()
+  @target = if is_fine {
+    moves.nudged(design, from, direction)
+  } else {
+    moves.corner_toward(design, from, direction) else from
+  }
+}
+
+pub fn confirm() {
+  if @target is some(target) { bench.go_to(target) }
+  let_go()
+}

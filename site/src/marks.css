@@ -13,7 +13,8 @@
 
 @keyframes breathe { to { scale: 1.3; opacity: 0.15; } }
 
-.preview { fill: none; stroke: #e8690b; stroke-linecap: round; }
+.preview { fill: none; stroke-linecap: round; }
+.to-front { stroke: #e8690b; }
 .to-rear { stroke: var(--blackout); }
 .to-nowhere { stroke: var(--alarm); }
 .ghost-stretch { stroke-width: 0.9; opacity: 0.35; }

@@ -17,15 +17,17 @@ pub view Tip(tube: Tube) {
 
 // A faint copy of the stretch that a click would make.
 pub view Preview(tube: Tube, target: Point, stays_behind: Bool) {
-  <g class="preview to-{outcome(tube, target, stays_behind)}">
+  layer = moves.layer_to(tube, target, stays_behind)
+
+  <g
+    class="preview"
+    class.to-front={layer == some(:front)}
+    class.to-rear={layer == some(:rear)}
+    class.to-nowhere={layer is none}
+  >
     <Segment along={line(tube.tip(), target)} class="ghost-stretch"/>
     <Ring at={target} radius={1.3} class="target"/>
   </g>
-}
-
-fn outcome(tube: Tube, target: Point, stays_behind: Bool) -> Literal {
-  next = moves.reach(tube, target, stays_behind: stays_behind) catch _ { return "nowhere" }
-  if next.stretches.last()?.layer == some(:rear) { "rear" } else { "front" }
 }
 
 pub view Fault(refused: Refused) {

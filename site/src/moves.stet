@@ -2,7 +2,7 @@
 import ./design { Design }
 import ./geometry { Line, Point, line, point }
 import ./spot { Spot }
-import ./tube { Tube, are_close, joint }
+import ./tube { Layer, Tube, are_close, joint }
 
 // How near the pointer has to be, in centimeters.
 const corner_snap = 2.2
@@ -20,6 +20,12 @@ pub fn reach(take tube: Tube, target: Point, stays_behind: Bool = false) -> Tube
   }
 
   tube
+}
+
+// The layer that a move would take, or none if it would be refused.
+pub fn layer_to(tube: Tube, target: Point, stays_behind: Bool) -> Layer? {
+  next = reach(tube, target, stays_behind: stays_behind) catch _ { return none }
+  next.stretches.last()?.layer
 }
 
 fn corners_to_light(tube: Tube, target: Point) -> List<Point>? {
@@ -61,9 +67,7 @@ pub fn next_corners(tube: Tube) -> List<Point> {
 // The point that a click stands for: a corner, an end of an unlit stroke, or else bare paper.
 pub fn aim(tube: Tube, pointer: Spot) -> Point {
   design = tube.design
-  if design.corners().min_by(it => pointer.distance(Spot(it))) is some(corner) {
-    if pointer.distance(Spot(corner)) <= corner_snap { return corner }
-  }
+  if corner_near(design, pointer) is some(corner) { return corner }
 
   for stroke in design.strokes.map(it => it.line) {
     if pointer.distance_to_line(stroke) > stroke_snap or tube.is_lit(stroke) { continue }
@@ -74,7 +78,12 @@ pub fn aim(tube: Tube, pointer: Spot) -> Point {
   on_sheet(design, pointer)
 }
 
-pub fn on_sheet(design: Design, spot: Spot) -> Point {
+pub fn corner_near(design: Design, pointer: Spot) -> Point? {
+  corner = try design.corners().min_by(it => pointer.distance(Spot(it)))
+  if pointer.distance(Spot(corner)) <= corner_snap { corner } else { none }
+}
+
+fn on_sheet(design: Design, spot: Spot) -> Point {
   x = spot.x.round().to_int_clamped(1, design.width - 1)
   y = spot.y.round().to_int_clamped(1, design.height - 1)
   point(x, y)

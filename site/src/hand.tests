@@ -1,0 +1,81 @@
+import test_tabs { BrowserTab, css, open_tab }
+import ./playing { click_along, drawn, layers, point_along }
+
+with test_tabs
+
+fn drag_along(tab: BrowserTab, from: Str, path: Str) {
+  point_along(tab, from)
+  tab.pointer_down()
+  point_along(tab, path)
+  tab.pointer_up()
+}
+
+test "a quick, rough drag lights each stroke, and slipping off the line wastes nothing" {
+  tab = open_tab("/")
+  drag_along(tab, "11,22", "9,14 19,3 28,4 33,11 45,12")
+  expect layers(tab) == (5, 0) and drawn(tab, ".tip") == "32,10"
+}
+
+test "a drag from another corner jumps there first" {
+  tab = open_tab("/")
+  drag_along(tab, "29,35", "37,40 45,38")
+  expect layers(tab) == (2, 1) and drawn(tab, ".tip") == "45,38"
+}
+
+test "a drag back along a lit stroke doubles back behind it" {
+  tab = open_tab("/")
+  click_along(tab, "10,14")
+  drag_along(tab, "10,14", "11,22")
+  expect layers(tab) == (1, 1) and drawn(tab, ".tip") == "11,22"
+}
+
+test "a drag whose first jump is refused does nothing more" {
+  tab = open_tab("/")
+  click_along(tab, "51,31")
+  drag_along(tab, "53,29", "45,38")
+  expect layers(tab) == (0, 1) and tab.count(css(".crowded")) == 2
+}
+
+test "letting go off the board, or pressing Escape, makes no move" {
+  tab = open_tab("/")
+  drag_along(tab, "50,10", "50,77")
+  expect layers(tab) == (0, 0)
+
+  point_along(tab, "50,10")
+  tab.pointer_down()
+  tab.press("escape")
+  point_along(tab, "52,10")
+  tab.pointer_up()
+  expect layers(tab) == (0, 0)
+}
+
+test "a finger traces, but an interrupted touch or a pinch makes no move" {
+  tab = open_tab("/")
+  board = css("#board")
+  tab.finger_down(board, 50.0, 10.0)
+  tab.cancel_touch()
+  tab.finger_down(board, 50.0, 10.0)
+  tab.finger_down(board, 10.0, 50.0, finger: 2)
+  tab.finger_up(finger: 2)
+  tab.finger_up()
+  expect layers(tab) == (0, 0)
+
+  tab.finger_down(board, 11.0, 22.0)
+  tab.finger_move(board, 10.0, 14.0)
+  tab.finger_move(board, 15.0, 9.0)
+  tab.finger_up()
+  expect layers(tab) == (2, 0)
+}
+
+test "the keyboard alone can light a stroke, and bend on bare paper" {
+  tab = open_tab("/")
+  tab.press_in(css("#board"), "up")
+  expect tab.texts(css("#aim")) == ["14 across, 16 down: lit."]
+  tab.press("enter")
+  for _ in 0..4 { tab.press("shift+right") }
+  expect tab.texts(css("#aim")) == ["18 across, 16 down: refused."]
+  tab.press("shift+down")
+  expect tab.texts(css("#aim")) == ["18 across, 17 down: behind."]
+  tab.press("space")
+  expect layers(tab) == (1, 1) and drawn(tab, ".tip") == "18,17"
+}
