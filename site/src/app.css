@@ -22,6 +22,8 @@ h1 em { color: #ffe3f0; text-shadow: 0 0 0.15em #ff4f9e, 0 0 0.5em #ff4f9e, 0 0 
 
 main { grid-area: main; display: flex; flex-direction: column; gap: 0.6rem; }
 
+aside { grid-area: bill; display: grid; align-content: start; gap: 0.75rem; }
+
 .stage { position: relative; flex: 1; min-height: 22rem; overflow: hidden; border-radius: 14px; }
 
 /* It has room for two lines, so that the board stays still under a drag when the words change. */

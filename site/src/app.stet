@@ -4,6 +4,7 @@ import ./advice
 import ./bench
 import ./board { Board }
 import ./controls { Controls }
+import ./invoice { Invoice }
 
 var listener = shortcuts.Listener()
 
@@ -23,6 +24,7 @@ view Page() {
       <div class="stage"><Board/></div>
       <Controls/>
     </main>
+    <aside><Invoice/></aside>
     <Tooltips/>
   </div>
 }

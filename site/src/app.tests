@@ -75,3 +75,15 @@ test "moves can be undone and redone, and so can starting over" {
   click_along(tab, "19,4")
   expect tab.is_disabled("Redo")
 }
+
+test "the bill follows the tube, and goes back down with Undo" {
+  tab = open_tab("/")
+
+  // The jump to the eye is the root of 37, or 6.1 cm, and the way back behind it is 3 cm.
+  click_along(tab, "10,14 15,9 21,8 24,8 21,8")
+  expect tab.texts(css("#lit")) == ["3 of 44 strokes lit"]
+  expect tab.texts(css("#bill small")) == ["9.1 cm at $1.00", "4 at $2.00"]
+  expect tab.texts(css("#bill dd")) == ["$9.10", "$8.00", "$17.10"]
+  tab.click("Undo")
+  expect tab.texts(css("#bill dd")) == ["$6.10", "$6.00", "$12.10"]
+}
