@@ -38,3 +38,5 @@ pub fn expect_traceable(design: Design) {
     for other in design.strokes[..i] { expect not collide(stroke.line, other.line) }
   }
 }
+
+pub const alphabet = "ABCDEFGHIJKLMNOPQRSTUVWXYZ0123456789"
