@@ -13,7 +13,7 @@ pub fn pieces(tube: Tube) -> List<Piece> {
   stretches = tube.stretches
   var pieces = List<Piece>()
   for i, stretch in stretches {
-    before = stretches.get(i - 1).map(it => Stretch { ..it, line: it.line.reversed() })
+    before = stretches.get(i - 1).map(it => it.reversed())
     path = rounded(stretch, before, stretches.get(i + 1))
     tint = tube.design.strokes.first_where(it => stretch.lights(it.line))?.tint
     pieces.push(Piece { number: i, path, tint })

@@ -42,6 +42,11 @@ pub fn Design.corners(self) -> List<Point> {
   corners
 }
 
+// The nearest point that's inside the edges of the sheet.
+pub fn Design.on_sheet(self, x: Int, y: Int) -> Point {
+  geometry.point(x.clamp(1, @width - 1), y.clamp(1, @height - 1))
+}
+
 // Joins the dots of a path such as "0,0 4,0 4,3". A semicolon lifts the pen. Paths are only written
 // in the source, so one that can't be read is a bug.
 pub fn draw(tint: Tint, path: Str) -> List<Stroke> {

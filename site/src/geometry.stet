@@ -1,7 +1,9 @@
 // Points and straight lines on the pattern paper. Coordinates are whole centimeters, so every
 // question about touching or crossing has an exact answer.
 
-pub type Coordinate = Int where 0 <= it <= 200
+pub const largest_coordinate = 200
+
+pub type Coordinate = Int where 0 <= it <= largest_coordinate
 
 pub data Point { x: Coordinate, y: Coordinate }
 

@@ -79,7 +79,7 @@ pub fn steer(direction: Direction, is_fine: Bool) {
   design = bench.work.design
   from = @target else bench.work.tip()
   @target = if is_fine {
-    moves.nudged(design, from, direction)
+    design.on_sheet(from.x + direction.dx, from.y + direction.dy)
   } else {
     moves.corner_toward(design, from, direction) else from
   }

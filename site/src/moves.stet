@@ -1,6 +1,6 @@
 // What a click, a drag or an arrow key means. Whether it's allowed is for the tube to say.
 import ./design { Design }
-import ./geometry { Line, Point, line, point }
+import ./geometry { Line, Point, largest_coordinate, line }
 import ./spot { Spot }
 import ./tube { Layer, Tube, are_close, joint }
 
@@ -75,18 +75,14 @@ pub fn aim(tube: Tube, pointer: Spot) -> Point {
     if ends.min_by(end => pointer.distance(Spot(end))) is some(end) { return end }
   }
 
-  on_sheet(design, pointer)
+  design.on_sheet(whole(pointer.x), whole(pointer.y))
 }
+
+fn whole(centimeters: F64) -> Int { centimeters.round().to_int_clamped(0, largest_coordinate) }
 
 pub fn corner_near(design: Design, pointer: Spot) -> Point? {
   corner = try design.corners().min_by(it => pointer.distance(Spot(it)))
   if pointer.distance(Spot(corner)) <= corner_snap { corner } else { none }
-}
-
-fn on_sheet(design: Design, spot: Spot) -> Point {
-  x = spot.x.round().to_int_clamped(1, design.width - 1)
-  y = spot.y.round().to_int_clamped(1, design.height - 1)
-  point(x, y)
 }
 
 // The corner that a drag has come to, if it has followed an unlit stroke nearly to its end.
@@ -116,8 +112,4 @@ pub fn corner_toward(design: Design, from: Point, direction: Direction) -> Point
   })
 
   ranked.min_by(it => it.0).map(it => it.1)
-}
-
-pub fn nudged(design: Design, from: Point, direction: Direction) -> Point {
-  on_sheet(design, Spot { x: F64(from.x + direction.dx), y: F64(from.y + direction.dy) })
 }

@@ -1,3 +1,4 @@
+import ./geometry { point }
 import ./pictures { Picture }
 import ./samples { plus_sign, traced }
 import ./tube { Refusal }

@@ -45,6 +45,8 @@ pub type Tube { pub readonly design: Frozen<Design>, pub readonly stretches: Lis
 
 pub fn Stretch.lights(self, stroke: Line) -> Bool { @layer == :front and @line.matches(stroke) }
 
+pub fn Stretch.reversed(self) -> Stretch { Stretch { line: @line.reversed(), layer: @layer } }
+
 fn Stretch.blocks(self, other: Stretch) -> Bool {
   @layer == other.layer and collide(@line, other.line)
 }
