@@ -4,6 +4,7 @@
 
 :root {
   --paper: #f3ead6;
+  --lamplit-paper: radial-gradient(circle at 50% 40%, var(--paper) 45%, #e2d3b3);
   --pencil: #5d5347;
   --blackout: #221d28;
   --alarm: #d81e1e;
@@ -11,4 +12,6 @@
   --radius: 10px;
 }
 
-body { background: #120e17; }
+body, .workshop { background: #110d16; }
+
+h1, h2, h3, p { margin: 0; }

@@ -28,7 +28,7 @@ pub fn next_step(tube: Tube) -> Str {
     return "Start at electrode A. Drag along the dashed lines, or click from corner to corner."
   }
 
-  if tube.design.strokes.all(it => tube.is_lit(it.line)) {
+  if tube.unlit().is_empty() {
     return "Every stroke is lit. Bring the tube to electrode B to switch on."
   }
 

@@ -5,6 +5,8 @@ import ./bench
 import ./board { Board }
 import ./controls { Controls }
 import ./invoice { Invoice }
+import ./neon { Neon }
+import ./verdict { Verdict }
 
 var listener = shortcuts.Listener()
 
@@ -21,10 +23,17 @@ view Page() {
     </header>
     <main>
       <Advice/>
-      <div class="stage"><Board/></div>
+      <div class="stage">
+        if bench.work.is_finished() { <Neon tube={bench.work}/> } else { <Board/> }
+      </div>
       <Controls/>
     </main>
-    <aside><Invoice/></aside>
+    <aside>
+      if bench.work.is_finished() {
+        <Verdict price={bench.price} par={bench.par else bench.price}/>
+      }
+      <Invoice/>
+    </aside>
     <Tooltips/>
   </div>
 }

@@ -1,5 +1,5 @@
 import test_tabs { css, open_tab }
-import ./playing { advice_text, click_along, drawn, layers, point_along }
+import ./playing { advice_text, click_along, drawn, layers, nearly_a_flamingo, point_along }
 
 with test_tabs
 
@@ -83,7 +83,21 @@ test "the bill follows the tube, and goes back down with Undo" {
   click_along(tab, "10,14 15,9 21,8 24,8 21,8")
   expect tab.texts(css("#lit")) == ["3 of 44 strokes lit"]
   expect tab.texts(css("#bill small")) == ["9.1 cm at $1.00", "4 at $2.00"]
-  expect tab.texts(css("#bill dd")) == ["$9.10", "$8.00", "$17.10"]
+  expect tab.texts(css("#bill dd")) == ["$9.10", "$8.00", "$17.10", "$191.70"]
   tab.click("Undo")
-  expect tab.texts(css("#bill dd")) == ["$6.10", "$6.00", "$12.10"]
+  expect tab.texts(css("#bill dd")) == ["$6.10", "$6.00", "$12.10", "$191.70"]
+}
+
+test "the sign lights up at electrode B, and is scored against the master's" {
+  set_time_limit(120s)
+  tab = open_tab("/")
+  click_along(tab, nearly_a_flamingo)
+  expect tab.count(css("#neon")) == 0
+  click_along(tab, "56,69")
+  expect tab.count(css("#neon .gas path")) == 44 and tab.count(css("#neon .blacked-out")) == 7
+
+  // The jumps are 13.6, 6.3, 29.1, 7.1, 12.2, 21.4 and 20 cm, and all 50 joints are bends.
+  expect tab.texts(css("#bill dd")) == ["$109.70", "$100.00", "$209.70", "$191.70"]
+  expect tab.is_visible("That's $18.00 over the master's price.")
+  expect tab.attribute(css(".award"), "aria-label") == "2 of 3 stars"
 }

@@ -1,12 +1,21 @@
 // The state of the sign that's being bent, and everything that changes it.
 import extra/undo
 import ./advice { Refused }
+import ./bill { Bill }
 import ./geometry { Point, line }
+import ./master
 import ./moves
 import ./pictures { Picture }
 import ./tube { Tube }
 
-pub var work = Tube(Picture.flamingo.design())
+var design = Picture.flamingo.design()
+
+// The master's own tube for this design, and its price.
+pub live model = master.finish(Tube(@design))
+pub live par = @model.map(it => Bill(it.stretches).total())
+
+pub var work = Tube(@design)
+pub live price = Bill(@work.stretches).total()
 pub var history = undo.History<Tube>.new()
 pub var refused: Refused? = none
 

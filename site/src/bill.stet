@@ -27,4 +27,18 @@ pub fn Bill.for_bends(self) -> Int { @bends * cents_per_bend }
 
 pub fn Bill.total(self) -> Int { @for_waste() + @for_bends() }
 
+// How far over the master's price, in percent, a bill may be for three stars and for two.
+pub const three_star_margin = 5
+pub const two_star_margin = 20
+
+pub fn stars(price: Int, par: Int) -> Int {
+  if 100 * (price - par) <= three_star_margin * par { return 3 }
+  if 100 * (price - par) <= two_star_margin * par { 2 } else { 1 }
+}
+
+pub proof fn thrift_never_costs_a_star(cheaper: Int, dearer: Int, par: Int) {
+  claim if cheaper <= dearer { stars(cheaper, par) >= stars(dearer, par) }
+  claim if 0 <= cheaper <= par { stars(cheaper, par) == 3 }
+}
+
 pub fn dollars(cents: Int) -> Text { "${cents / 100}.{(cents % 100).zero_pad(2)}" }

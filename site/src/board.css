@@ -1,11 +1,9 @@
 #board {
-  position: absolute;
-  inset: 0;
-  width: 100%;
-  height: 100%;
-  background: radial-gradient(circle at 50% 40%, var(--paper) 45%, #e2d3b3);
+  background: var(--lamplit-paper);
   cursor: crosshair;
   touch-action: none;
   user-select: none;
-  outline-offset: -3px;
+  outline: none;
 }
+
+#board:focus-visible { outline: 3px solid #ff4f9e; outline-offset: -3px; border-radius: inherit; }

@@ -9,6 +9,9 @@ import ./pattern { Corners, Electrode, Paper, Pencil }
 import ./spot { Spot }
 
 pub view Board() {
+  // The board goes away in the middle of a drag that finishes the sign, and never hears its end.
+  task forget_last_press { hand.let_go() }
+
   tube = bench.work
   design = tube.design
 
@@ -27,8 +30,8 @@ pub view Board() {
   >
     <Paper/>
     <Pencil tube={tube}/>
-    <Corners design={design}/>
     <Glass tube={tube}/>
+    <Corners tube={tube}/>
     if hand.target is some(target) and target != tube.tip() {
       <Preview tube={tube} target={target} stays_behind={bench.stays_behind}/>
     }

@@ -1,5 +1,5 @@
 import test_tabs { BrowserTab, css, open_tab }
-import ./playing { click_along, drawn, layers, point_along }
+import ./playing { click_along, drawn, layers, nearly_a_flamingo, point_along }
 
 with test_tabs
 
@@ -78,4 +78,15 @@ test "the keyboard alone can light a stroke, and bend on bare paper" {
   expect tab.texts(css("#aim")) == ["18 across, 17 down: behind."]
   tab.press("space")
   expect layers(tab) == (1, 1) and drawn(tab, ".tip") == "18,17"
+}
+
+test "a drag that finishes the sign isn't still going after Undo" {
+  set_time_limit(120s)
+  tab = open_tab("/")
+  click_along(tab, nearly_a_flamingo)
+  drag_along(tab, "51,67", "56,69")
+  expect tab.count(css("#neon")) == 1
+  tab.click("Undo")
+  point_along(tab, "51,67 56,69")
+  expect tab.count(css("#neon")) == 0
 }

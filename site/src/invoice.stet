@@ -24,6 +24,10 @@ pub view Invoice() {
       <dd>{dollars(so_far.for_bends())}</dd>
       <dt class="total">"Total"</dt>
       <dd class="total">{dollars(so_far.total())}</dd>
+      if bench.par is some(par) {
+        <dt class="muted">"The master's price"</dt>
+        <dd class="muted">{dollars(par)}</dd>
+      }
     </dl>
   </section>
 }

@@ -40,8 +40,7 @@ pub fn finish(tube: Tube) -> Tube? {
 
 fn loose_ends(tube: Tube) -> List<End> {
   var ends: List<End> = [End { at: tube.tip(), arriving: tube.stretches.last() }]
-  for stroke in tube.design.strokes {
-    if tube.is_lit(stroke.line) { continue }
+  for stroke in tube.unlit() {
     for way in [stroke.line.reversed(), stroke.line] {
       ends.push(End { at: way.to, arriving: Stretch { line: way, layer: :front } })
     }

@@ -36,7 +36,7 @@ test "the master gives up inside a spiral, where one bend isn't enough to get ou
 fn careless(picture: Picture, seed: Int, turns: Int) -> Tube {
   var tube = Tube(picture.design()), rng = random.new(seed)
   for _ in 0..turns {
-    unlit = tube.design.strokes.filter(it => not tube.is_lit(it.line)).map(it => it.line.from)
+    unlit = tube.unlit().map(it => it.line.from)
     target = rng.choice(moves.next_corners(tube)) else rng.choice(unlit) else break
     tube = moves.reach(tube, target) catch _ { continue }
   }

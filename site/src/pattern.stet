@@ -19,17 +19,19 @@ pub view Paper() {
 // The strokes that are still to be lit.
 pub view Pencil(tube: Tube) {
   <g>
-    for i, stroke in tube.design.strokes key i {
-      if tube.is_lit(stroke.line) { continue }
+    for i, stroke in tube.unlit() key i {
       <Segment along={stroke.line} class="wash" stroke={stroke.tint.color}/>
       <Segment along={stroke.line} class="unlit"/>
     }
   </g>
 }
 
-pub view Corners(design: Design) {
+// The corners that still have a stroke to light.
+pub view Corners(tube: Tube) {
+  remaining = Design { ..tube.design, strokes: tube.unlit() }
+
   <g>
-    for i, corner in design.corners() key i {
+    for i, corner in remaining.corners() key i {
       <circle class="corner" cx={corner.x} cy={corner.y} r="0.42"/>
     }
   </g>

@@ -26,3 +26,11 @@ pub fn layers(tab: BrowserTab) -> (Int, Int) {
 }
 
 pub fn advice_text(tab: BrowserTab) -> Text { tab.texts(css("#advice")).join("") }
+
+// One way to trace the flamingo, all but the last stroke, which goes to 56,69.
+pub const nearly_a_flamingo = """
+  14,16 19,14 15,9 10,14 11,22 15,9 19,4 27,4 32,10 31,17 25,25 25,29 29,30 35,25 44,24 53,29 60,41
+  51,40 42,45 36,45 25,41 18,33 19,24 26,15 24,12 19,14 21,8 24,8 37,34 44,32 51,31 45,38 37,40
+  29,35 36,45 36,57 50,54 42,45 29,62 30,58 36,57 36,69 16,69 21,67 26,69 31,67 36,69 41,67 46,69
+  51,67
+  """

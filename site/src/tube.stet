@@ -1,6 +1,6 @@
 // The tube, and the rules of the craft. They're claims on the type, and other files can't write its
 // fields, so no tube anywhere in the page can break them.
-import ./design { Design }
+import ./design { Design, Stroke }
 import ./geometry { Line, Pass, Point, collide, distance_squared }
 
 // The least room between two bends, in centimeters.
@@ -80,6 +80,8 @@ pub fn Tube.new(take design: Design) -> Tube { Tube { design: Frozen.of(design),
 pub fn Tube.tip(self) -> Point { @stretches.last()?.line.to else @design.start }
 
 pub fn Tube.is_lit(self, stroke: Line) -> Bool { @stretches.any(it => it.lights(stroke)) }
+
+pub fn Tube.unlit(self) -> List<Stroke> { @design.strokes.filter(it => not @is_lit(it.line)) }
 
 pub fn Tube.is_finished(self) -> Bool {
   spec is_all_lit_once = every stroke in @design.strokes {
