@@ -24,9 +24,6 @@ main { grid-area: main; display: flex; flex-direction: column; gap: 0.6rem; }
 
 aside { grid-area: bill; display: grid; align-content: start; gap: 0.75rem; }
 
-.stage { position: relative; flex: 1; min-height: 22rem; overflow: hidden; border-radius: 14px; }
-.stage > :global(svg) { position: absolute; inset: 0; width: 100%; height: 100%; }
-
 /* It has room for two lines, so that the board stays still under a drag when the words change. */
 #advice {
   display: flex;

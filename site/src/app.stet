@@ -2,10 +2,10 @@ import widgets/shortcuts
 import widgets/tooltips { Tooltips }
 import ./advice
 import ./bench
-import ./board { Board }
 import ./controls { Controls }
 import ./invoice { Invoice }
-import ./neon { Neon }
+import ./show
+import ./stage { Stage }
 import ./verdict { Verdict }
 
 var listener = shortcuts.Listener()
@@ -23,25 +23,31 @@ view Page() {
     </header>
     <main>
       <Advice/>
-      <div class="stage">
-        if bench.work.is_finished() { <Neon tube={bench.work}/> } else { <Board/> }
-      </div>
+      <Stage/>
       <Controls/>
     </main>
     <aside>
-      if bench.work.is_finished() {
+      if bench.work.is_finished() and not show.is_watching {
         <Verdict price={bench.price} par={bench.par else bench.price}/>
       }
-      <Invoice/>
+      <Invoice
+        title={if show.is_watching { "The master's bill" } else { "Your bill" }}
+        tube={show.on_stage}
+        par={bench.par}
+      />
     </aside>
     <Tooltips/>
   </div>
 }
 
 view Advice() {
-  <p id="advice" role="status" class.refused={bench.refused is not none}>
-    if bench.refused is some(refused) {
+  <p id="advice" role="status" class.refused={bench.refused is not none and not show.is_watching}>
+    if show.is_watching {
+      "This is the master's way. Your own tube is just as you left it."
+    } else if bench.refused is some(refused) {
       {refused.explanation()}
+    } else if bench.is_master_stumped {
+      "The master can't find a way through this tangle. Undo a jump, and ask again."
     } else {
       {advice.next_step(bench.work)}
     }

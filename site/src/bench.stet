@@ -22,6 +22,10 @@ pub var refused: Refused? = none
 // If this is on, the next move goes behind even along an unlit stroke.
 pub var stays_behind = false
 
+// The route that hints are taken from, for as long as the player keeps to it.
+var hinted_route: Tube? = none
+pub var is_master_stumped = false
+
 // Takes the tube to `target`, or else shows why it can't go there.
 pub fn go_to(target: Point) {
   if @work.is_finished() or target == @work.tip() { return }
@@ -33,7 +37,22 @@ pub fn go_to(target: Point) {
   change_to(next)
 }
 
-pub fn start_over() { change_to(Tube(@work.design)) }
+// Has the master bend one more stretch of the player's tube.
+pub fn take_hint() {
+  if @work.is_finished() { return }
+  done = @work.stretches.size
+  known = [@model, @hinted_route].filter_map(it => it).first_where(it => it.cut_to(done) == @work)
+  route = known else master.finish(@work) else {
+    @refused = none
+    @is_master_stumped = true
+    return
+  }
+
+  change_to(route.cut_to(done + 1))
+  @hinted_route = route
+}
+
+pub fn start_over() { change_to(@work.cut_to(0)) }
 
 pub fn toggle_behind() { @stays_behind = not @stays_behind }
 
@@ -55,4 +74,5 @@ fn change_to(take next: Tube) {
 fn after_change() {
   @refused = none
   @stays_behind = false
+  @is_master_stumped = false
 }

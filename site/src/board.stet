@@ -5,8 +5,9 @@ import ./design { Design }
 import ./glass { Glass }
 import ./hand
 import ./marks { Fault, Preview, Tip }
-import ./pattern { Corners, Electrode, Paper, Pencil }
+import ./pattern { Corners, Electrodes, Paper, Pencil }
 import ./spot { Spot }
+import ./tube { Tube }
 
 pub view Board() {
   // The board goes away in the middle of a drag that finishes the sign, and never hears its end.
@@ -28,21 +29,24 @@ pub view Board() {
     on.pointercancel={hand.let_go()}
     on.pointerleave={hand.leave()}
   >
-    <Paper/>
-    <Pencil tube={tube}/>
-    <Glass tube={tube}/>
-    <Corners tube={tube}/>
+    <Sheet tube={tube}/>
     if hand.target is some(target) and target != tube.tip() {
       <Preview tube={tube} target={target} stays_behind={bench.stays_behind}/>
     }
     <Tip tube={tube}/>
-    <Electrode spot={design.start} letter="A"/>
-    <Electrode spot={design.end} letter="B"/>
+    <Electrodes design={design}/>
     if bench.refused is some(refused) { <Fault refused={refused}/> }
   </svg>
   <p class="sr-only" id="aim" aria-live="polite">
     if hand.target is some(target) { {advice.describe_aim(tube, target, bench.stays_behind)} }
   </p>
+}
+
+pub view Sheet(tube: Tube) {
+  <Paper/>
+  <Pencil tube={tube}/>
+  <Glass tube={tube}/>
+  <Corners tube={tube}/>
 }
 
 fn take_key(event: KeyEvent) {

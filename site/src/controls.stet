@@ -2,41 +2,64 @@
 import icons { Icon }
 import widgets/shortcuts { Command }
 import ./bench
+import ./show
 
-pub type Order = undo | redo | behind
+pub type Order = undo | redo | behind | hint
 
 pub const commands: List<Command<Order>> = [
   Command { id: Order.undo, label: "Undo", keys: "mod+z" },
   Command { id: Order.redo, label: "Redo", keys: "mod+shift+z" },
   Command { id: Order.behind, label: "Send the next move behind", keys: "b" },
+  Command { id: Order.hint, label: "Hint", keys: "h" },
 ]
 
 pub fn obey(order: Order) {
+  if show.is_watching { return }
   match order {
     :undo => bench.step_back()
     :redo => bench.step_forward()
     :behind => bench.toggle_behind()
+    :hint => bench.take_hint()
   }
 }
 
 pub view Controls() {
   <div class="row controls">
-    <button disabled={not bench.history.can_undo()} on.click={bench.step_back()}>
-      <Icon name={icons.undo_2}/>"Undo"
-    </button>
-    <button disabled={not bench.history.can_redo()} on.click={bench.step_forward()}>
-      <Icon name={icons.redo_2}/>"Redo"
-    </button>
+    if not show.is_watching { <Tools/> }
     <button
-      aria-pressed={bench.stays_behind}
-      data-tip="Black out the next move, even along an unlit stroke"
-      disabled={bench.work.is_finished()}
-      on.click={bench.toggle_behind()}
+      class="end"
+      class.primary={show.is_watching}
+      disabled={bench.model is none}
+      on.click={if show.is_watching { show.stop_watching() } else { show.watch_master() }}
     >
-      <Icon name={icons.layers_2}/>"Go behind"
-    </button>
-    <button class="end" disabled={bench.work.stretches.is_empty()} on.click={bench.start_over()}>
-      <Icon name={icons.rotate_ccw}/>"Start over"
+      if show.is_watching { "Back to my tube" } else { <Icon name={icons.play}/>"Show me" }
     </button>
   </div>
+}
+
+view Tools() {
+  <button disabled={not bench.history.can_undo()} on.click={bench.step_back()}>
+    <Icon name={icons.undo_2}/>"Undo"
+  </button>
+  <button disabled={not bench.history.can_redo()} on.click={bench.step_forward()}>
+    <Icon name={icons.redo_2}/>"Redo"
+  </button>
+  <button
+    aria-pressed={bench.stays_behind}
+    data-tip="Black out the next move, even along an unlit stroke"
+    disabled={bench.work.is_finished()}
+    on.click={bench.toggle_behind()}
+  >
+    <Icon name={icons.layers_2}/>"Go behind"
+  </button>
+  <button
+    data-tip="Have the master bend your next stretch"
+    disabled={bench.work.is_finished()}
+    on.click={bench.take_hint()}
+  >
+    <Icon name={icons.lightbulb}/>"Hint"
+  </button>
+  <button disabled={bench.work.stretches.is_empty()} on.click={bench.start_over()}>
+    <Icon name={icons.rotate_ccw}/>"Start over"
+  </button>
 }

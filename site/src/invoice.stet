@@ -1,15 +1,15 @@
 // The panel that keeps the score.
 import ./advice { centimeters }
-import ./bench
 import ./bill { Bill, cents_per_bend, cents_per_millimeter, dollars }
+import ./tube { Tube }
 
-pub view Invoice() {
-  strokes = bench.work.design.strokes
-  lit = strokes.count(it => bench.work.is_lit(it.line))
-  so_far = Bill(bench.work.stretches)
+pub view Invoice(title: Str, tube: Tube, par: Int?) {
+  strokes = tube.design.strokes
+  lit = strokes.count(it => tube.is_lit(it.line))
+  so_far = Bill(tube.stretches)
 
-  <section aria-label="Your bill">
-    <h2>"Your bill"</h2>
+  <section aria-label={title}>
+    <h2>{title}</h2>
     <label>
       <span id="lit">"{lit} of {strokes.size} strokes lit"</span>
       <progress value={lit} max={strokes.size}></progress>
@@ -24,9 +24,9 @@ pub view Invoice() {
       <dd>{dollars(so_far.for_bends())}</dd>
       <dt class="total">"Total"</dt>
       <dd class="total">{dollars(so_far.total())}</dd>
-      if bench.par is some(par) {
+      if par is some(price) {
         <dt class="muted">"The master's price"</dt>
-        <dd class="muted">{dollars(par)}</dd>
+        <dd class="muted">{dollars(price)}</dd>
       }
     </dl>
   </section>

@@ -110,6 +110,12 @@ pub fn Tube.extend(edit self, to: Point, layer: Layer) {
 
 pub fn Tube.retract(edit self) { _ = @stretches.pop() }
 
+// The tube as it was when it had `count` stretches.
+pub fn Tube.cut_to(take self, count: Size) -> Tube {
+  while @stretches.size > count { @retract() }
+  self
+}
+
 pub fn Tube.refusal(self, to: Point, layer: Layer) -> Refusal? {
   // The bend that's blamed really is too close.
   claim if result is some(:too_close(other)) { are_close(other, to) }

@@ -1,0 +1,52 @@
+import test_tabs { css, open_tab, wait }
+import ./playing { advice_text, click_along, drawn, layers }
+
+with test_tabs
+
+test "hints alone finish the sign at the master's price, and then do nothing more" {
+  tab = open_tab("/")
+  for _ in 0..55 { tab.press("h") }
+  expect tab.is_visible("You matched the master's price.") and tab.is_disabled("Hint")
+  expect tab.attribute(css(".award"), "aria-label") == "3 of 3 stars"
+
+  tab.click("Switch off")
+  expect tab.count(css("#neon")) == 0 and tab.count(css("#exhibit .front")) == 44
+  tab.click("Undo")
+  tab.click("Redo")
+  expect tab.count(css("#neon")) == 1
+}
+
+test "a hint goes on from the player's own tube" {
+  tab = open_tab("/")
+  click_along(tab, "16,69")
+  tab.click("Hint")
+  expect layers(tab) == (1, 1) and drawn(tab, ".tip") == "21,67"
+}
+
+test "a hint says so when the master finds no way on" {
+  tab = open_tab("/")
+  click_along(tab, "2,30 2,62 17,62 17,48 6,48 6,58 13,58 13,52 10,52")
+  tab.click("Hint")
+  expect advice_text(tab).starts_with("The master can't find a way") and layers(tab) == (0, 9)
+  tab.click("Undo")
+  expect advice_text(tab).starts_with("Nothing more can be lit")
+}
+
+test "watching the master, to the end or not, leaves the player's tube alone" {
+  tab = open_tab("/")
+  tab.click("Hint")
+  before = tab.screen()
+
+  tab.click("Show me")
+  tab.press("ctrl+z")
+  wait(10s)
+  expect tab.count(css("#neon")) == 1 and tab.count(css("#verdict")) == 0
+  expect tab.texts(css("#bill dd")) == ["$93.70", "$98.00", "$191.70", "$191.70"]
+  tab.click("Back to my tube")
+
+  tab.click("Show me")
+  wait(1s)
+  tab.click("Back to my tube")
+  wait(10s)
+  expect tab.screen() == before
+}

@@ -1,0 +1,13 @@
+.stage {
+  position: relative;
+  flex: 1;
+  min-height: 20rem;
+  overflow: hidden;
+  border-radius: 14px;
+}
+
+.stage > :global(svg) { position: absolute; inset: 0; width: 100%; height: 100%; }
+
+#exhibit { background: var(--lamplit-paper); }
+
+.power { position: absolute; top: 0.6rem; right: 0.6rem; background: var(--panel); }
