@@ -4,6 +4,7 @@ import ./advice
 import ./bench
 import ./controls { Controls }
 import ./invoice { Invoice }
+import ./shelf { Shelf }
 import ./show
 import ./stage { Stage }
 import ./verdict { Verdict }
@@ -17,13 +18,15 @@ view Page() {
       if @listener.press(event, controls.commands) is some(order) { controls.obey(order) }
     }
   >
+    <title>"{bench.chosen.title} · One Tube Flamingo"</title>
     <header>
       <h1>"One Tube " <em>"Flamingo"</em></h1>
       <p class="muted">"Bend a whole neon sign from a single tube, as cheaply as you can."</p>
     </header>
+    <Shelf/>
     <main>
       <Advice/>
-      <Stage/>
+      <Stage key={bench.chosen.title}/>
       <Controls/>
     </main>
     <aside>

@@ -1,20 +1,24 @@
 // The state of the sign that's being bent, and everything that changes it.
+import router
 import extra/undo
 import ./advice { Refused }
 import ./bill { Bill }
 import ./geometry { Point, line }
 import ./master
 import ./moves
-import ./pictures { Picture }
+import ./sign
 import ./tube { Tube }
 
-var design = Picture.flamingo.design()
+live asked_for = sign.from_address(router.query("sign") else "", router.query("words") else "")
+
+// This trails the address, so that it changes at the same moment as the tube.
+pub var chosen = @asked_for
 
 // The master's own tube for this design, and its price.
-pub live model = master.finish(Tube(@design))
+pub live model = master.finish(Tube(@chosen.design))
 pub live par = @model.map(it => Bill(it.stretches).total())
 
-pub var work = Tube(@design)
+pub var work = Tube(@chosen.design)
 pub live price = Bill(@work.stretches).total()
 pub var history = undo.History<Tube>.new()
 pub var refused: Refused? = none
@@ -25,6 +29,15 @@ pub var stays_behind = false
 // The route that hints are taken from, for as long as the player keeps to it.
 var hinted_route: Tube? = none
 pub var is_master_stumped = false
+
+task follow_address {
+  restart on @asked_for
+
+  @chosen = @asked_for
+  @work = Tube(@chosen.design)
+  @history.clear()
+  after_change()
+}
 
 // Takes the tube to `target`, or else shows why it can't go there.
 pub fn go_to(target: Point) {

@@ -13,6 +13,12 @@ pub live on_stage = match (@progress, bench.model) {
   else => bench.work
 }
 
+task stop_at_another_sign {
+  restart on bench.chosen
+
+  stop_watching()
+}
+
 pub action watch_master() {
   restart if running
 

@@ -1,0 +1,59 @@
+// The pictures to choose from, and the form for words of your own.
+import router
+import ./bench
+import ./design { Design }
+import ./lettering
+import ./pattern { Segment }
+import ./pictures { Picture }
+
+pub view Shelf() {
+  <nav aria-label="Signs">
+    for picture in Picture.all {
+      <a
+        href="/?sign={picture.name}"
+        aria-current={if bench.chosen.title == picture.title { "page" }}
+      >
+        <Thumbnail design={picture.design()}/>
+        <span class="name">{picture.title}</span>
+      </a>
+    }
+    <WordForm/>
+  </nav>
+}
+
+view Thumbnail(design: Design) {
+  <svg viewBox="0 0 {design.width} {design.height}" aria-hidden="true">
+    for i, stroke in design.strokes key i {
+      <Segment along={stroke.line} stroke={stroke.tint.color}/>
+    }
+  </svg>
+}
+
+view WordForm() {
+  var typed = router.query("words") else ""
+  var problem = ""
+
+  fn draw_words() {
+    _ = lettering.write(@typed) catch reason {
+      @problem = reason.explanation()
+      return
+    }
+
+    router.push("/?words={lettering.tidy(@typed)}")
+  }
+
+  <form on.submit={draw_words()}>
+    <label>
+      "Your own words"
+      <input
+        value={edit @typed}
+        placeholder="OPEN LATE"
+        autocomplete="off"
+        aria-invalid={not @problem.is_empty()}
+        on.input={@problem = ""}
+      />
+    </label>
+    <button>"Draw it"</button>
+    if not @problem.is_empty() { <small class="danger" role="alert">{@problem}</small> }
+  </form>
+}
