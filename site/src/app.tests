@@ -97,7 +97,7 @@ test "the sign lights up at electrode B, and is scored against the master's" {
   expect tab.count(css("#neon .gas path")) == 44 and tab.count(css("#neon .blacked-out")) == 7
 
   // The jumps are 13.6, 6.3, 29.1, 7.1, 12.2, 21.4 and 20 cm, and all 50 joints are bends.
-  expect tab.texts(css("#bill dd")) == ["$109.70", "$100.00", "$209.70", "$191.70"]
+  expect tab.texts(css("#bill dd")) == ["$109.70", "$100.00", "$209.70", "$191.70", "$209.70"]
   expect tab.is_visible("That's $18.00 over the master's price.")
   expect tab.attribute(css(".award"), "aria-label") == "2 of 3 stars"
 }

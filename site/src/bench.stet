@@ -1,11 +1,13 @@
 // The state of the sign that's being bent, and everything that changes it.
 import router
+import storage
 import extra/undo
 import ./advice { Refused }
 import ./bill { Bill }
 import ./geometry { Point, line }
 import ./master
 import ./moves
+import ./saved { Best, Job, Jobs }
 import ./sign
 import ./tube { Tube }
 
@@ -13,6 +15,9 @@ live asked_for = sign.from_address(router.query("sign") else "", router.query("w
 
 // This trails the address, so that it changes at the same moment as the tube.
 pub var chosen = @asked_for
+
+live jobs = storage.slot("jobs", Jobs {}, on.outside_change: load())
+live job = @jobs.value.by_title.get(@chosen.title) else Job {}
 
 // The master's own tube for this design, and its price.
 pub live model = master.finish(Tube(@chosen.design))
@@ -34,10 +39,36 @@ task follow_address {
   restart on @asked_for
 
   @chosen = @asked_for
-  @work = Tube(@chosen.design)
-  @history.clear()
-  after_change()
+  load()
 }
+
+// Takes up the saved tube, if it isn't the one in hand, with a step of Undo for each stretch.
+fn load() {
+  restored = @job.restore(@chosen.design)
+  if restored == @work { return }
+  @history.clear()
+  for count in 0..restored.stretches.size { @history.record(restored.cut_to(count)) }
+  @work = restored
+  clear_marks()
+}
+
+fn save() {
+  title = @chosen.title
+  stops = saved.stops(@work)
+  score = if @work.is_finished() {
+    some(Best { price: @price, stars: bill.stars(@price, @par else @price) })
+  } else {
+    none
+  }
+
+  @jobs.change(it => {
+    edit entry = it.by_title.get_or_insert(title, Job {})
+    entry.stops = copy stops
+    if score is some(earned) { entry.note_score(earned) }
+  })
+}
+
+pub fn best_for(title: Str) -> Best? { @jobs.value.by_title.get(title)?.best }
 
 // Takes the tube to `target`, or else shows why it can't go there.
 pub fn go_to(target: Point) {
@@ -85,6 +116,11 @@ fn change_to(take next: Tube) {
 }
 
 fn after_change() {
+  clear_marks()
+  save()
+}
+
+fn clear_marks() {
   @refused = none
   @stays_behind = false
   @is_master_stumped = false

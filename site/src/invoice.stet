@@ -3,7 +3,7 @@ import ./advice { centimeters }
 import ./bill { Bill, cents_per_bend, cents_per_millimeter, dollars }
 import ./tube { Tube }
 
-pub view Invoice(title: Str, tube: Tube, par: Int?) {
+pub view Invoice(title: Str, tube: Tube, par: Int?, best: Int?) {
   strokes = tube.design.strokes
   lit = strokes.count(it => tube.is_lit(it.line))
   so_far = Bill(tube.stretches)
@@ -26,6 +26,10 @@ pub view Invoice(title: Str, tube: Tube, par: Int?) {
       <dd class="total">{dollars(so_far.total())}</dd>
       if par is some(price) {
         <dt class="muted">"The master's price"</dt>
+        <dd class="muted">{dollars(price)}</dd>
+      }
+      if best is some(price) {
+        <dt class="muted">"Your best"</dt>
         <dd class="muted">{dollars(price)}</dd>
       }
     </dl>

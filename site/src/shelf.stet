@@ -5,6 +5,7 @@ import ./design { Design }
 import ./lettering
 import ./pattern { Segment }
 import ./pictures { Picture }
+import ./stars { Stars }
 
 pub view Shelf() {
   <nav aria-label="Signs">
@@ -15,6 +16,7 @@ pub view Shelf() {
       >
         <Thumbnail design={picture.design()}/>
         <span class="name">{picture.title}</span>
+        <Stars count={bench.best_for(picture.title)?.stars else 0}/>
       </a>
     }
     <WordForm/>

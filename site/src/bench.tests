@@ -1,0 +1,64 @@
+import test_tabs { css, open_tab, wait }
+import ./playing { click_along, layers }
+
+with test_tabs
+
+test "each sign's tube is kept through a reload and a visit to another, and can be undone" {
+  tab = open_tab("/?words=M")
+  for _ in 0..3 { tab.click("Hint") }
+  tab.click(css(".name", text: "Heart"))
+  expect layers(tab) == (0, 0)
+  tab.back()
+  expect layers(tab) == (3, 0)
+  tab.reload()
+  expect layers(tab) == (3, 0)
+  tab.click("Undo")
+  expect layers(tab) == (2, 0)
+}
+
+test "the best price is kept after a dearer try, and replaced after a cheaper one" {
+  tab = open_tab("/?words=N")
+  click_along(tab, "6,6 2,6 2,2 6,6 16,22 16,6")
+  expect tab.texts(css("#bill dd"))[2..] == ["$23.70", "$4.00", "$23.70"]
+  tab.click("Start over")
+  click_along(tab, "6,6 16,22 16,6")
+  tab.click("Start over")
+  click_along(tab, "6,6 2,6 2,2 6,6 16,22 16,6")
+  expect tab.texts(css("#bill dd"))[2..] == ["$23.70", "$4.00", "$4.00"]
+}
+
+test "stars go on the shelf only when a sign is finished, and stay there" {
+  tab = open_tab("/?sign=heart")
+  stars = css("[aria-current] [role=img]")
+  tab.press("h")
+  expect tab.attribute(stars, "aria-label") == "0 of 3 stars"
+  for _ in 0..40 { tab.press("h") }
+  tab.click("Start over")
+  tab.reload()
+  expect tab.attribute(stars, "aria-label") == "3 of 3 stars"
+  expect tab.count(css("nav .earned")) == 3
+}
+
+test "two tabs on one sign share its tube, and leave other signs alone" {
+  (first, second, other) = (open_tab("/?words=M"), open_tab("/?words=M"), open_tab("/?words=N"))
+  first.click("Hint")
+  other.click("Hint")
+  second.click("Hint")
+  first.click("Hint")
+  wait(1s)
+  expect [layers(first), layers(second), layers(other)] == [(3, 0), (3, 0), (1, 0)]
+}
+
+test "play goes on if the save is unreadable, or there's no room for it" {
+  tab = open_tab("/?words=M")
+  tab.store(:local, "jobs", "nonsense")
+  tab.reload()
+  tab.set_storage_full(true)
+  for _ in 0..2 { tab.click("Hint") }
+  expect layers(tab) == (2, 0)
+}
+
+test "random use doesn't break the page" {
+  set_time_limit(120s)
+  open_tab("/?sign=heart").run_random_steps(80)
+}
