@@ -5,6 +5,7 @@
   <meta name="viewport" content="width=device-width, initial-scale=1">
   <title>One Tube Flamingo</title>
   <meta name="description" content="A puzzle: bend a whole neon sign from one glass tube, as cheaply as you can.">
+  <link rel="icon" href="/icon.svg">
   %SCRIPTS%
   %STYLES%
 </head>

@@ -8,6 +8,7 @@
   --pencil: #5d5347;
   --blackout: #221d28;
   --alarm: #d81e1e;
+  --neon-pink: #ff4f9e;
   --panel: #1e1826;
   --radius: 10px;
 }

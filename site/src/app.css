@@ -18,7 +18,7 @@ h1 {
   text-shadow: 0 0 0.15em #2cb9ff, 0 0 0.7em #2cb9ff;
 }
 
-h1 em { color: #ffe3f0; text-shadow: 0 0 0.15em #ff4f9e, 0 0 0.5em #ff4f9e, 0 0 1em #ff4f9e; }
+h1 em { color: #ffe3f0; text-shadow: 0 0 0.15em var(--neon-pink), 0 0 0.5em var(--neon-pink), 0 0 1em var(--neon-pink); }
 
 main { grid-area: main; display: flex; flex-direction: column; gap: 0.6rem; }
 
@@ -36,3 +36,18 @@ aside { grid-area: bill; display: grid; align-content: start; gap: 0.75rem; }
 }
 
 #advice.refused { background: #5c1418; color: #ffe1de; }
+
+@media (max-width: 66rem) {
+  .workshop {
+    grid-template: "header" auto "shelf" auto "main" auto "bill" 1fr / minmax(0, 1fr);
+    gap: 0.6rem;
+    padding: 0.6rem;
+  }
+
+  header p { display: none; }
+  aside { grid-template-columns: repeat(auto-fit, minmax(15rem, 1fr)); }
+}
+
+@media (max-width: 30rem) {
+  #advice { min-height: 3.6rem; font-size: 0.85rem; }
+}

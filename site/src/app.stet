@@ -3,6 +3,7 @@ import widgets/tooltips { Tooltips }
 import ./advice
 import ./bench
 import ./controls { Controls }
+import ./help { Rules }
 import ./invoice { Invoice }
 import ./shelf { Shelf }
 import ./show
@@ -39,6 +40,7 @@ view Page() {
         par={bench.par}
         best={bench.best_for(bench.chosen.title)?.price}
       />
+      <Rules/>
     </aside>
     <Tooltips/>
   </div>

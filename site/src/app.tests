@@ -101,3 +101,20 @@ test "the sign lights up at electrode B, and is scored against the master's" {
   expect tab.is_visible("That's $18.00 over the master's price.")
   expect tab.attribute(css(".award"), "aria-label") == "2 of 3 stars"
 }
+
+test "the guide opens and closes, and keys pressed in it don't reach the tube" {
+  tab = open_tab("/")
+  tab.click("How to play")
+  expect tab.is_visible("Scoring")
+  tab.press("h")
+  tab.click("Close")
+  expect not tab.is_visible("Scoring") and layers(tab) == (0, 0)
+}
+
+test "the page fits a phone, where clicks still land on their corners" {
+  tab = open_tab("/")
+  tab.resize(360, 740)
+  click_along(tab, "10,14 15,9 56,69")
+  expect layers(tab) == (2, 1) and drawn(tab, ".tip") == "56,69"
+  expect not tab.overflows_horizontally(css("html"))
+}

@@ -6,4 +6,4 @@
   outline: none;
 }
 
-#board:focus-visible { outline: 3px solid #ff4f9e; outline-offset: -3px; border-radius: inherit; }
+#board:focus-visible { outline: 3px solid var(--neon-pink); outline-offset: -3px; border-radius: inherit; }

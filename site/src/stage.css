@@ -11,3 +11,7 @@
 #exhibit { background: var(--lamplit-paper); }
 
 .power { position: absolute; top: 0.6rem; right: 0.6rem; background: var(--panel); }
+
+@media (max-width: 66rem) {
+  .stage { flex: none; min-height: 16rem; height: min(104vw, 100svh - 7.5rem); }
+}

@@ -1,7 +1,7 @@
 #verdict {
   padding: 0.6rem 1rem 1rem;
   text-align: center;
-  border: 1px solid #ff4f9e;
+  border: 1px solid var(--neon-pink);
   border-radius: 14px;
   background: var(--panel);
   box-shadow: 0 0 1.2rem #ff4f9e44;
