@@ -118,3 +118,14 @@ test "the page fits a phone, where clicks still land on their corners" {
   expect layers(tab) == (2, 1) and drawn(tab, ".tip") == "56,69"
   expect not tab.overflows_horizontally(css("html"))
 }
+
+test "on a phone, a long word slides so that its far end can be reached" {
+  tab = open_tab("/?words=LLLLLLLL")
+  expect not tab.is_visible("Slide the pattern")
+  tab.resize(360, 740)
+  expect tab.is_visible("Slide the pattern")
+  tab.type("Slide the pattern", "100")
+  click_along(tab, "98,22")
+  expect drawn(tab, ".tip") == "98,22"
+  expect not tab.overflows_horizontally(css("html"))
+}

@@ -2,11 +2,17 @@
   position: relative;
   flex: 1;
   min-height: 20rem;
-  overflow: hidden;
+  overflow: clip;
   border-radius: 14px;
 }
 
-.stage > :global(svg) { position: absolute; inset: 0; width: 100%; height: 100%; }
+.slider-frame, .slider-frame > :global(svg), .stage > :global(svg) {
+  position: absolute;
+  inset: 0;
+  width: 100%;
+  height: 100%;
+  border-radius: inherit;
+}
 
 #exhibit { background: var(--lamplit-paper); }
 
@@ -14,4 +20,11 @@
 
 @media (max-width: 66rem) {
   .stage { flex: none; min-height: 16rem; height: min(104vw, 100svh - 7.5rem); }
+}
+
+input { position: absolute; bottom: 0.6rem; left: 15%; width: 70%; }
+
+@media (min-width: 36rem) {
+  .slider-frame { max-width: 100%; }
+  input { display: none; }
 }

@@ -6,6 +6,9 @@ import ./pattern { Electrodes }
 import ./show
 import ./tube { Tube }
 
+// A design wider than this many centimeters is too small to trace if it's fitted to a phone.
+const widest_on_a_phone = 75
+
 pub view Stage() {
   <div class="stage">
     if show.on_stage.is_finished() {
@@ -13,9 +16,26 @@ pub view Stage() {
     } else if show.is_watching {
       <Exhibit tube={show.on_stage}/>
     } else {
-      <Board/>
+      <SlidingBoard width={show.on_stage.design.width}/>
     }
   </div>
+}
+
+// On a phone, a wide design is drawn larger than the stage, and a slider moves it along.
+view SlidingBoard(width: Int) {
+  var percent = 0
+
+  <div
+    class="slider-frame"
+    style.width="{max(100, 100 * width / widest_on_a_phone)}%"
+    style.left="{@percent}%"
+    style.translate="{-@percent}%"
+  >
+    <Board/>
+  </div>
+  if width > widest_on_a_phone {
+    <input type="range" aria-label="Slide the pattern" min="0" max="100" value={edit @percent}/>
+  }
 }
 
 view Finished(tube: Tube) {
