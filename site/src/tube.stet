@@ -117,8 +117,7 @@ pub fn Tube.cut_to(take self, count: Size) -> Tube {
 }
 
 pub fn Tube.refusal(self, to: Point, layer: Layer) -> Refusal? {
-  // The bend that's blamed really is too close.
-  claim if result is some(:too_close(other)) { are_close(other, to) }
+  claim if result is some(reason) { @is_to_blame(reason, @stretch_to(to, layer)) }
 
   next = @stretch_to(to, layer)
   if layer == :front and not @design.has_stroke(next.line) { return :off_the_drawing }
@@ -127,6 +126,25 @@ pub fn Tube.refusal(self, to: Point, layer: Layer) -> Refusal? {
   if @stretches.first_where(it => it.blocks(next)) is some(other) { return :runs_into(other.line) }
   if @joint_crossed_by(next) is some(pass) { return :crosses_at(pass) }
   none
+}
+
+// A fair move is never refused, and what's marked for the player is really in the way.
+spec fn Tube.is_to_blame(self, reason: Refusal, next: Stretch) -> Bool {
+  to = next.line.to
+  match reason {
+    :off_the_drawing => next.layer == :front and not @design.has_stroke(next.line)
+    :already_lit => next.layer == :front and @is_lit(next.line)
+    :runs_into(other) => @stretches.any(it => it.line == other and it.blocks(next))
+    :crosses_at(pass) => any i in 1..@stretches.size {
+      pass == joint(@stretches[i - 1], @stretches[i])
+        and joints_cross(@stretches[i - 1], @stretches[i], @stretches[@stretches.size - 1], next)
+    }
+    :too_close(other) if other == @tip() => are_close(other, to)
+    :too_close(other) => {
+      is_a_bend = @design.has_corner(other) or @stretches.any(it => it.line.to == other)
+      is_a_bend and are_crowded(@design, other, to)
+    }
+  }
 }
 
 // Finds a bend that leaves no room for one at `spot`.
