@@ -55,3 +55,17 @@ test "the arrow keys can get to every corner of every picture" {
     expect found.size == design.corners().size
   }
 }
+
+test "dragging along any stroke, either way, lights that stroke and no other" {
+  for design in Picture.all.map(it => it.design()) {
+    for stroke in design.corners().flat_map(corner => strokes_from(design, corner)) {
+      var tube = Tube(Design { ..design, start: stroke.from })
+      for step in 0..=50 {
+        pointer = Spot(stroke.from).toward(Spot(stroke.to), F64(step) / 50.0)
+        if dragged_to(tube, pointer) is some(corner) { tube = reach(tube, corner) }
+      }
+
+      expect tube.stretches.map(it => it.line) == [stroke]
+    }
+  }
+}
