@@ -11,7 +11,6 @@ pub proof fn shared_spot_collides(a: Line, b: Line, i: Int, j: Int, steps: Int) 
 
   sides(a, b, i, j, steps)
   sides(b, a, j, i, steps)
-  prove turn(a, b) == -turn(b, a)
 
   spans_overlap(a.from.x, a.to.x, b.from.x, b.to.x, i, j, steps)
   spans_overlap(a.from.y, a.to.y, b.from.y, b.to.y, i, j, steps)
@@ -46,6 +45,7 @@ proof fn sides(a: Line, b: Line, i: Int, j: Int, steps: Int) {
   claim if turn(a, b) == 0 or j == steps { second == 0 }
   claim if turn(a, b) != 0 and 0 < j < steps { is_between(0, first, second) }
 
+  // Each end lies off `a` in proportion to how far along `b` it is from the shared spot.
   prove steps * first == -j * turn(a, b)
   prove steps * second == (steps - j) * turn(a, b)
 }
@@ -86,10 +86,4 @@ proof fn one_axis_decides(line: Line, spot: Point) {
 // Parallel vectors that point apart on one axis have a negative dot product.
 proof fn point_apart(x1: Int, y1: Int, x2: Int, y2: Int) {
   claim if x1 * y2 == y1 * x2 and is_between(0, x1, x2) { x1 * x2 + y1 * y2 < 0 }
-
-  if x1 * y2 == y1 * x2 and is_between(0, x1, x2) {
-    prove x1 * x2 < 0
-    prove (x1 * x2) * (y1 * y2) == (x1 * y2) * (x1 * y2)
-    prove y1 * y2 <= 0
-  }
 }
