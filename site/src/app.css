@@ -18,7 +18,10 @@ h1 {
   text-shadow: 0 0 0.15em #2cb9ff, 0 0 0.7em #2cb9ff;
 }
 
-h1 em { color: #ffe3f0; text-shadow: 0 0 0.15em var(--neon-pink), 0 0 0.5em var(--neon-pink), 0 0 1em var(--neon-pink); }
+h1 em {
+  color: #ffe3f0;
+  text-shadow: 0 0 0.15em var(--neon-pink), 0 0 0.5em var(--neon-pink), 0 0 1em var(--neon-pink);
+}
 
 main { grid-area: main; display: flex; flex-direction: column; gap: 0.6rem; }
 

@@ -84,16 +84,23 @@ pub fn go_to(target: Point) {
 // Has the master bend one more stretch of the player's tube.
 pub fn take_hint() {
   if @work.is_finished() { return }
-  done = @work.stretches.size
-  known = [@model, @hinted_route].filter_map(it => it).first_where(it => it.cut_to(done) == @work)
-  route = known else master.finish(@work) else {
+  route = way_on() else {
     @refused = none
     @is_master_stumped = true
     return
   }
 
-  change_to(route.cut_to(done + 1))
+  change_to(route.cut_to(@work.stretches.size + 1))
   @hinted_route = route
+}
+
+// A finished tube that begins with the player's. A search is slow, so known routes come first.
+fn way_on() -> Tube? {
+  for known in [@model, @hinted_route] {
+    if known is some(route) and route.cut_to(@work.stretches.size) == @work { return route }
+  }
+
+  master.finish(@work)
 }
 
 pub fn start_over() { change_to(@work.cut_to(0)) }

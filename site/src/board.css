@@ -6,4 +6,8 @@
   outline: none;
 }
 
-#board:focus-visible { outline: 3px solid var(--neon-pink); outline-offset: -3px; border-radius: inherit; }
+#board:focus-visible {
+  outline: 3px solid var(--neon-pink);
+  outline-offset: -3px;
+  border-radius: inherit;
+}

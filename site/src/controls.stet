@@ -24,7 +24,7 @@ pub fn obey(order: Order) {
 }
 
 pub view Controls() {
-  <div class="row controls">
+  <div class="row">
     if not show.is_watching { <Tools/> }
     <button
       class="end"

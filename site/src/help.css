@@ -1,4 +1,10 @@
-section { display: grid; gap: 0.7rem; padding: 1rem; border-radius: 14px; background: var(--panel); }
+section {
+  display: grid;
+  gap: 0.7rem;
+  padding: 1rem;
+  border-radius: 14px;
+  background: var(--panel);
+}
 
 .rule { display: flex; align-items: center; gap: 0.7rem; font-size: 0.82rem; line-height: 1.3; }
 

@@ -41,7 +41,8 @@ view Guide(on.close) {
         <button class="end" on.click={on.close()}>"Close"</button>
       </div>
       <p>
-        "A neon bender makes a picture from one tube, and paints out the parts that shouldn't glow."
+        "A neon bender makes a picture from one tube, "
+        "and paints out the parts that shouldn't glow."
       </p>
       <h3>"Bending"</h3>
       <ul>
@@ -53,7 +54,8 @@ view Guide(on.close) {
         </li>
         <li>"Where strokes meet, the tube may touch itself and turn away, but not cut across."</li>
         <li>
-          "If a jump is blocked or too short, go by way of bare paper, {bend_gap} cm clear of every corner and bend."
+          "If a jump is blocked or too short, go by way of bare paper, "
+          "{bend_gap} cm clear of every corner and bend."
         </li>
       </ul>
       <h3>"Scoring"</h3>
@@ -64,7 +66,8 @@ view Guide(on.close) {
       </p>
       <h3>"Keys"</h3>
       <p>
-        "On the board, the arrows aim at a corner, Shift and an arrow aim by 1 cm, and Enter goes there."
+        "On the board, the arrows aim at a corner, Shift and an arrow aim by 1 cm, "
+        "and Enter goes there."
       </p>
       <shortcuts.Sheet commands={controls.commands}/>
     </div>

@@ -1,4 +1,10 @@
-section { display: grid; gap: 0.7rem; padding: 1rem; border-radius: 14px; background: var(--panel); }
+section {
+  display: grid;
+  gap: 0.7rem;
+  padding: 1rem;
+  border-radius: 14px;
+  background: var(--panel);
+}
 h2 { font-size: 1.1rem; }
 progress { width: 100%; }
 
@@ -7,4 +13,9 @@ dt { color: inherit; }
 dt small { display: block; color: var(--muted-foreground); }
 dd { margin: 0; text-align: end; font-variant-numeric: tabular-nums; }
 
-.total { padding-top: 0.5rem; border-top: 1px dashed #5b4f69; font-size: 1.35rem; font-weight: 600; }
+.total {
+  padding-top: 0.5rem;
+  border-top: 1px dashed #5b4f69;
+  font-size: 1.35rem;
+  font-weight: 600;
+}

@@ -19,16 +19,32 @@ svg { grid-row: span 2; width: 4.6rem; height: 4.6rem; stroke-width: 1.4; stroke
 
 .name { align-self: end; font-weight: 600; }
 
-form { display: grid; gap: 0.5rem; padding: 0.75rem; border-radius: 14px; background: var(--panel); }
+form {
+  display: grid;
+  gap: 0.5rem;
+  padding: 0.75rem;
+  border-radius: 14px;
+  background: var(--panel);
+}
 form button { width: 100%; }
 input { width: 100%; text-transform: uppercase; }
 
 @media (max-width: 66rem) {
   nav { grid-template-columns: repeat(4, minmax(0, 1fr)); gap: 0.4rem; }
-  a { grid-template-columns: 1fr; justify-items: center; padding: 0.3rem; font-size: 0.75rem; line-height: 1.2; }
+  a {
+    grid-template-columns: 1fr;
+    justify-items: center;
+    padding: 0.3rem;
+    font-size: 0.75rem;
+    line-height: 1.2;
+  }
   svg { grid-row: auto; width: 2.4rem; height: 2.4rem; stroke-width: 2.2; }
 
-  form { grid-column: 1 / -1; grid-template-columns: 1fr auto; padding: 0.4rem 0.4rem 0.4rem 0.75rem; }
+  form {
+    grid-column: 1 / -1;
+    grid-template-columns: 1fr auto;
+    padding: 0.4rem 0.4rem 0.4rem 0.75rem;
+  }
   label { display: flex; align-items: center; gap: 0.6rem; white-space: nowrap; }
   small { grid-column: 1 / -1; }
 }
