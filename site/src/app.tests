@@ -129,3 +129,25 @@ test "on a phone, a long word slides so that its far end can be reached" {
   expect drawn(tab, ".tip") == "98,22"
   expect not tab.overflows_horizontally(css("html"))
 }
+
+test "the bend that's marked may be an earlier one, far from the tip" {
+  tab = open_tab("/")
+  click_along(tab, "5,40 15,50 6,42")
+  expect drawn(tab, ".other-bend") == "5,40" and drawn(tab, ".new-bend") == "6,42"
+  expect advice_text(tab).contains("2.2 cm apart")
+}
+
+test "glass takes the color of its stroke" {
+  tab = open_tab("/")
+  click_along(tab, "10,14")
+  expect drawn(tab, "#board .front", names: "stroke") == "#ffa92e"
+}
+
+test "a sign with every stroke lit stays dark until the tube is brought to electrode B" {
+  tab = open_tab("/?words=L")
+  click_along(tab, "14,22 6,22 6,6")
+  expect advice_text(tab).starts_with("Every stroke is lit.") and tab.count(css("#neon")) == 0
+  click_along(tab, "14,22")
+  expect tab.is_visible("It's lit!")
+  expect tab.attribute(css(".award"), "aria-label") == "1 of 3 stars"
+}
