@@ -19,6 +19,7 @@ pub fn Refused.explanation(self) -> Text {
       "The tube would cross itself at the marked corner. Turn away, or change layer."
     :already_lit => "That stroke is already lit."
     :off_the_drawing => "Only the drawing's own strokes can glow."
+    :off_the_sheet => "The tube has to stay on the sheet."
   }
 }
 

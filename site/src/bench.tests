@@ -1,5 +1,5 @@
 import test_tabs { css, open_tab, wait }
-import ./playing { click_along, layers }
+import ./playing { click_along, drawn, layers }
 
 with test_tabs
 
@@ -56,6 +56,14 @@ test "play goes on if the save is unreadable, or there's no room for it" {
   tab.set_storage_full(true)
   for _ in 0..2 { tab.click("Hint") }
   expect layers(tab) == (2, 0)
+}
+
+test "an edited save is cut off where it leaves the sheet" {
+  tab = open_tab("/")
+  stops = `[{"x":10,"y":14,"is_lit":true},{"x":190,"y":190,"is_lit":false}]`
+  tab.store(:local, "jobs", `{"by_title":{"Flamingo":{"stops":` + stops + `}}}`)
+  tab.reload()
+  expect drawn(tab, ".tip") == "10,14" and layers(tab) == (1, 0)
 }
 
 test "random use doesn't break the page" {

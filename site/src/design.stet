@@ -20,7 +20,14 @@ pub data Design {
   strokes: List<Stroke>,
   start: Point,
   end: Point,
+} where is_within(start, width, height) and is_within(end, width, height)
+
+fn is_within(spot: Point, width: Int, height: Int) -> Bool {
+  0 < spot.x < width and 0 < spot.y < height
 }
+
+// Whether `spot` is inside the edges of the sheet.
+pub fn Design.covers(self, spot: Point) -> Bool { is_within(spot, @width, @height) }
 
 pub fn Design.has_stroke(self, line: Line) -> Bool {
   @strokes.any(stroke => stroke.line.matches(line))
@@ -44,6 +51,9 @@ pub fn Design.corners(self) -> List<Point> {
 
 // The nearest point that's inside the edges of the sheet.
 pub fn Design.on_sheet(self, x: Int, y: Int) -> Point {
+  claim @covers(result)
+  claim if 0 < x < @width and 0 < y < @height { result.x == x and result.y == y }
+
   geometry.point(x.clamp(1, @width - 1), y.clamp(1, @height - 1))
 }
 

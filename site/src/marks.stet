@@ -45,7 +45,7 @@ pub view Fault(refused: Refused) {
         <Segment along={line(pass.at, pass.after)} class="obstacle"/>
         <Ring at={pass.at} radius={2.0} class="room"/>
       }
-      :already_lit | :off_the_drawing => {}
+      :already_lit | :off_the_drawing | :off_the_sheet => {}
     }
   </g>
 }

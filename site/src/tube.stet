@@ -12,6 +12,7 @@ pub type Layer = front | rear
 pub data Stretch { line: Line, layer: Layer }
 
 pub type Refusal =
+  | off_the_sheet
   | off_the_drawing
   | already_lit
   | runs_into(other: Line)
@@ -22,6 +23,8 @@ pub type Tube { pub readonly design: Frozen<Design>, pub readonly stretches: Lis
   // It's one continuous tube, from the first electrode.
   claim if @stretches.size > 0 { @stretches[0].line.from == @design.start }
   claim every i in 1..@stretches.size { @stretches[i].line.from == @stretches[i - 1].line.to }
+  // It stays on its sheet.
+  claim every stretch in @stretches { @design.covers(stretch.line.to) }
   // Only the design's strokes glow, and none is lit twice.
   claim every stretch in @stretches { stretch.layer == :rear or @design.has_stroke(stretch.line) }
   claim every stroke in @design.strokes { @stretches.count(it => it.lights(stroke.line)) <= 1 }
@@ -120,6 +123,7 @@ pub fn Tube.refusal(self, to: Point, layer: Layer) -> Refusal? {
   claim if result is some(reason) { @is_to_blame(reason, @stretch_to(to, layer)) }
 
   next = @stretch_to(to, layer)
+  if not @design.covers(to) { return :off_the_sheet }
   if layer == :front and not @design.has_stroke(next.line) { return :off_the_drawing }
   if layer == :front and @is_lit(next.line) { return :already_lit }
   if @bend_near(to) is some(other) { return :too_close(other) }
@@ -132,6 +136,7 @@ pub fn Tube.refusal(self, to: Point, layer: Layer) -> Refusal? {
 spec fn Tube.is_to_blame(self, reason: Refusal, next: Stretch) -> Bool {
   to = next.line.to
   match reason {
+    :off_the_sheet => not @design.covers(to)
     :off_the_drawing => next.layer == :front and not @design.has_stroke(next.line)
     :already_lit => next.layer == :front and @is_lit(next.line)
     :runs_into(other) => @stretches.any(it => it.line == other and it.blocks(next))

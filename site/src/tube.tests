@@ -17,6 +17,13 @@ test "only a stroke glows, and only once" {
   expect traced("20,20 ~10,20 20,20") fails Refusal.already_lit
 }
 
+test "the tube can come within 1 cm of each edge of the sheet, and no nearer" {
+  expect traced("~1,1 ~49,1 ~49,39 ~1,39").stretches.size == 4
+  for path in ["~0,5", "~5,0", "~50,5", "~5,40", "~190,190"] {
+    expect traced(path) fails Refusal.off_the_sheet
+  }
+}
+
 test "the rear layer may cross the front, or run along behind it" {
   expect traced("20,20 20,10 ~14,26").stretches.size == 3
   expect traced("20,20 20,10 ~20,20").stretches.size == 3
