@@ -7,7 +7,7 @@ import ./bill { Bill }
 import ./geometry { Point, line }
 import ./master
 import ./moves
-import ./saved { Best, Job, Jobs }
+import ./saved { Job, Jobs, Score }
 import ./sign
 import ./tube { Tube }
 
@@ -56,7 +56,7 @@ fn save() {
   title = @chosen.title
   stops = saved.stops(@work)
   score = if @work.is_finished() {
-    some(Best { price: @price, stars: bill.stars(@price, @par else @price) })
+    some(Score { price: @price, stars: bill.stars(@price, @par else @price) })
   } else {
     none
   }
@@ -68,7 +68,7 @@ fn save() {
   })
 }
 
-pub fn best_for(title: Str) -> Best? { @jobs.value.by_title.get(title)?.best }
+pub fn best_for(title: Str) -> Score? { @jobs.value.by_title.get(title)?.score() }
 
 // Takes the tube to `target`, or else shows why it can't go there.
 pub fn go_to(target: Point) {

@@ -66,6 +66,21 @@ test "an edited save is cut off where it leaves the sheet" {
   expect drawn(tab, ".tip") == "10,14" and layers(tab) == (1, 0)
 }
 
+test "a saved score with impossible stars is ignored and replaced, and other signs keep theirs" {
+  tab = open_tab("/?sign=heart")
+  heart = `"Heart":{"best":{"price":1,"stars":` + each("-2", "0", "4", "99") + `}}`
+  island = `"Island":{"best":{"price":40000,"stars":2}}`
+  tab.store(:local, "jobs", `{"by_title":{` + "{heart},{island}" + `}}`)
+  tab.reload()
+  stars = css("[aria-current] [role=img]")
+  expect tab.attribute(stars, "aria-label") == "0 of 3 stars" and not tab.is_visible("Your best")
+  expect tab.count(css("nav .earned")) == 2
+
+  for _ in 0..40 { tab.press("h") }
+  expect tab.attribute(stars, "aria-label") == "3 of 3 stars" and tab.is_visible("Your best")
+  expect tab.count(css("nav .earned")) == 5
+}
+
 test "random use doesn't break the page" {
   set_time_limit(120s)
   open_tab("/?sign=heart").run_random_steps(80)

@@ -31,7 +31,12 @@ pub fn Bill.total(self) -> Int { @for_waste() + @for_bends() }
 pub const three_star_margin = 5
 pub const two_star_margin = 20
 
-pub fn stars(price: Int, par: Int) -> Int {
+pub type Rating = Int where 1 <= it <= 3
+
+pub fn stars(price: Int, par: Int) -> Rating {
+  claim (result == 3) == (100 * price <= 105 * par)
+  claim if par >= 0 { (result >= 2) == (100 * price <= 120 * par) }
+
   if 100 * (price - par) <= three_star_margin * par { return 3 }
   if 100 * (price - par) <= two_star_margin * par { 2 } else { 1 }
 }

@@ -16,7 +16,7 @@ pub view Shelf() {
       >
         <Thumbnail design={picture.design()}/>
         <span class="name">{picture.title}</span>
-        <Stars count={bench.best_for(picture.title)?.stars else 0}/>
+        <Stars rating={bench.best_for(picture.title)?.stars}/>
       </a>
     }
     <WordForm/>

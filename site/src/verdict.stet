@@ -4,7 +4,7 @@ import ./stars { Stars }
 
 pub view Verdict(price: Int, par: Int) {
   <section id="verdict" aria-label="Verdict">
-    <Stars count={bill.stars(price, par)} class="award"/>
+    <Stars rating={bill.stars(price, par)} class="award"/>
     <h2>"It's lit!"</h2>
     <p>{comparison(price, par)}</p>
   </section>
