@@ -1,5 +1,6 @@
 // The score is a bill, for wasted glass and for bends. Prices are in cents.
-import ./tube { Stretch, joint }
+import ./geometry { Pass }
+import ./tube { Stretch, Tube, joint }
 
 pub const cents_per_millimeter = 10
 pub const cents_per_bend = 200
@@ -8,24 +9,68 @@ pub const cents_per_bend = 200
 pub data Bill { waste: Int, bends: Int }
 
 pub fn Bill.new(stretches: [Stretch]) -> Bill {
+  claim result.waste == black_millimeters(stretches) and result.bends == bends_in(stretches)
+
   waste = stretches.sum(it => if it.layer == :rear { it.line.millimeters() } else { 0 })
   var bends = 0
   for i in 1..stretches.size {
+    invariant bends == bends_in(stretches[..min(i, stretches.size)])
+
     if is_bend(stretches[i - 1], stretches[i]) { bends += 1 }
   }
 
   Bill { waste, bends }
 }
 
+spec fn black_millimeters(stretches: [Stretch]) -> Int {
+  stretches.filter(it => it.layer == :rear).sum(it => it.line.millimeters())
+}
+
+// A joint is free only if the glass goes straight on, and stays on its layer.
+spec fn bends_in(stretches: [Stretch]) -> Int {
+  claim 0 <= result <= max(stretches.size - 1, 0)
+
+  if stretches.size < 2 { return 0 }
+  (before, last) = (stretches[stretches.size - 2], stretches[stretches.size - 1])
+  pass = Pass { before: before.line.from, at: before.line.to, after: last.line.to }
+  is_free = before.layer == last.layer and pass.is_straight()
+  bends_in(stretches[..stretches.size - 1]) + if is_free { 0 } else { 1 }
+}
+
 fn is_bend(first: Stretch, second: Stretch) -> Bool {
   first.layer != second.layer or not joint(first, second).is_straight()
 }
 
-pub fn Bill.for_waste(self) -> Int { @waste * cents_per_millimeter }
+pub fn Bill.for_waste(self) -> Int {
+  claim result == 10 * @waste  // That's $1 for each centimeter.
 
-pub fn Bill.for_bends(self) -> Int { @bends * cents_per_bend }
+  @waste * cents_per_millimeter
+}
 
-pub fn Bill.total(self) -> Int { @for_waste() + @for_bends() }
+pub fn Bill.for_bends(self) -> Int {
+  claim result == 200 * @bends
+
+  @bends * cents_per_bend
+}
+
+pub fn Bill.total(self) -> Int {
+  claim result == 10 * @waste + 200 * @bends
+
+  @for_waste() + @for_bends()
+}
+
+// Nobody can lower a bill by bending more glass, or be paid for a tube.
+pub proof fn more_glass_never_costs_less(stretches: [Stretch], count: Size) {
+  require count <= stretches.size
+  claim 0 <= Bill(stretches[..count]).total() <= Bill(stretches).total()
+}
+
+// No jump is free, and no lit glass is charged for.
+pub proof fn only_black_glass_is_waste(tube: Tube) {
+  spec jumps = tube.stretches.count(it => it.layer == :rear)
+  claim Bill(tube.stretches).for_waste() >= 300 * jumps
+  claim if jumps == 0 { Bill(tube.stretches).for_waste() == 0 }
+}
 
 // How far over the master's price, in percent, a bill may be for three stars and for two.
 pub const three_star_margin = 5

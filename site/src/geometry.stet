@@ -41,7 +41,14 @@ pub fn Line.passes_through(self, spot: Point) -> Bool {
 
 // The length, to the nearest millimeter.
 pub fn Line.millimeters(self) -> Int {
-  (F64(distance_squared(@from, @to)).sqrt() * 10.0).round().to_int_clamped(0, 3000)
+  // The true length is within half a millimeter. Both sides are squared, and in half millimeters.
+  spec across = 20 * (@to.x - @from.x)
+  spec down = 20 * (@to.y - @from.y)
+  claim across * across + down * down < (2 * result + 1) * (2 * result + 1)
+  claim result == 0 or (2 * result - 1) * (2 * result - 1) <= across * across + down * down
+  claim result >= 0
+
+  ((400 * distance_squared(@from, @to)).isqrt() + 1) / 2
 }
 
 // Whether the ends of `other` are on opposite sides of this line.
@@ -64,7 +71,16 @@ pub fn collide(a: Line, b: Line) -> Bool {
 // A path that comes from `before`, goes through `at` and leaves for `after`.
 pub data Pass { before: Point, at: Point, after: Point }
 
-pub fn Pass.is_straight(self) -> Bool { line(@before, @after).passes_through(@at) }
+pub fn Pass.is_straight(self) -> Bool {
+  // The way out is parallel to the way in, and doesn't double back.
+  spec in_x = @at.x - @before.x
+  spec in_y = @at.y - @before.y
+  spec out_x = @after.x - @at.x
+  spec out_y = @after.y - @at.y
+  claim result == (in_x * out_y == in_y * out_x and in_x * out_x + in_y * out_y > 0)
+
+  line(@before, @after).passes_through(@at)
+}
 
 // Whether a clockwise sweep from the way in meets `spot` before it meets the way out.
 fn Pass.sweeps(self, spot: Point) -> Bool {
