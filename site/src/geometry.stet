@@ -83,7 +83,7 @@ pub fn Pass.is_straight(self) -> Bool {
 }
 
 // Whether a clockwise sweep from the way in meets `spot` before it meets the way out.
-fn Pass.sweeps(self, spot: Point) -> Bool {
+pub fn Pass.sweeps(self, spot: Point) -> Bool {
   is_past_entry = cross(@at, @before, spot) > 0
   is_short_of_exit = cross(@at, spot, @after) > 0
   if cross(@at, @before, @after) > 0 {

@@ -59,3 +59,17 @@ test "two passes through a point cross just when their arms alternate round it" 
     expect pass_between(a, b).is_crossed_by(pass_between(c, d)) == alternate
   }
 }
+
+// crossing.stet proves this with whole numbers. Here the order comes from a protractor instead.
+test "passes cross just when their arms alternate, at any angles" (at: Point, ends: [Point; 4]) {
+  angles = ends.map(end => F64(end.y - at.y).atan2(F64(end.x - at.x)))
+  for i in 0..4 {
+    // A tube has no arm of no length, and no two that overlap.
+    if ends[i] == at or angles[..i].any(it => (it - angles[i]).abs() < 1e-9) { return }
+  }
+
+  (low, high) = (min(angles[0], angles[1]), max(angles[0], angles[1]))
+  first = Pass { before: ends[0], at, after: ends[1] }
+  second = Pass { before: ends[2], at, after: ends[3] }
+  expect first.is_crossed_by(second) == ((low < angles[2] < high) != (low < angles[3] < high))
+}
