@@ -1,4 +1,5 @@
-// The tube's claims rely on `collide`, so this file proves that it never misses a touch.
+// The tube's claims rely on `collide`, so this file proves that it never misses a touch, and never
+// makes one up.
 import ./geometry { Line, Point, collide, cross }
 
 // If the spot i/steps of the way along `a` is also j/steps of the way along `b`, and it isn't an
@@ -18,6 +19,73 @@ pub proof fn shared_spot_collides(a: Line, b: Line, i: Int, j: Int, steps: Int) 
   one_axis_decides(a, b.to)
   one_axis_decides(b, a.from)
   one_axis_decides(b, a.to)
+}
+
+// If two lines collide, there's a spot on both that isn't an end of both.
+pub proof fn collision_has_a_spot(a: Line, b: Line) {
+  require collide(a, b)
+
+  spec spot = collision_spot(a, b)
+  claim 0 <= spot.i <= spot.steps and 0 <= spot.j <= spot.steps
+  claim 0 < spot.i < spot.steps or 0 < spot.j < spot.steps
+  claim meet(a, b, spot.i, spot.j, spot.steps)
+
+  lies_along(a, b.from)
+  lies_along(a, b.to)
+  lies_along(b, a.from)
+  lies_along(b, a.to)
+  crossing_point(a, b)
+}
+
+// A spot that's i/steps of the way along one line, and j/steps of the way along another.
+spec data Meeting { i: Int, j: Int, steps: Int }
+
+spec fn collision_spot(a: Line, b: Line) -> Meeting {
+  (all_a, all_b) = (progress(a, a.to), progress(b, b.to))
+  if a.passes_through(b.from) {
+    return Meeting { i: progress(a, b.from), j: 0, steps: all_a }
+  }
+
+  if a.passes_through(b.to) {
+    return Meeting { i: progress(a, b.to), j: all_a, steps: all_a }
+  }
+
+  if b.passes_through(a.from) {
+    return Meeting { i: 0, j: progress(b, a.from), steps: all_b }
+  }
+
+  if b.passes_through(a.to) {
+    return Meeting { i: all_b, j: progress(b, a.to), steps: all_b }
+  }
+
+  if a.matches(b) { return Meeting { i: 1, j: 1, steps: 2 } }
+
+  (i, j, steps) = (cross(b.from, b.to, a.from), -cross(a.from, a.to, b.from), turn(a, b))
+  if steps > 0 { Meeting { i, j, steps } } else { Meeting { i: -i, j: -j, steps: -steps } }
+}
+
+// How far `spot` is along the line, multiplied by the line's length.
+spec fn progress(line: Line, spot: Point) -> Int {
+  (from, to) = (line.from, line.to)
+  (spot.x - from.x) * (to.x - from.x) + (spot.y - from.y) * (to.y - from.y)
+}
+
+proof fn lies_along(line: Line, spot: Point) {
+  spec i = progress(line, spot)
+  spec steps = progress(line, line.to)
+  claim if line.passes_through(spot) {
+    0 < i < steps
+      and along(line.from.x, line.to.x, i, steps) == spot.x * steps
+      and along(line.from.y, line.to.y, i, steps) == spot.y * steps
+  }
+}
+
+// Where two lines would meet if they went on forever.
+proof fn crossing_point(a: Line, b: Line) {
+  spec i = cross(b.from, b.to, a.from)
+  spec j = -cross(a.from, a.to, b.from)
+  claim meet(a, b, i, j, turn(a, b)) and meet(a, b, -i, -j, -turn(a, b))
+  claim turn(a, b) == i - cross(b.from, b.to, a.to) and turn(a, b) == j + cross(a.from, a.to, b.to)
 }
 
 spec fn meet(a: Line, b: Line, i: Int, j: Int, steps: Int) -> Bool {
