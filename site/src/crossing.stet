@@ -1,5 +1,5 @@
 // The tube's claims rely on `Pass.is_crossed_by`, so this file proves it for arms at any angle.
-import ./geometry { Pass, Point }
+import ./geometry { Line, Pass, Point, collide }
 
 // Two passes through a point cross just when their four arms alternate round it.
 pub proof fn passes_cross_when_arms_alternate(first: Pass, second: Pass) {
@@ -8,6 +8,21 @@ pub proof fn passes_cross_when_arms_alternate(first: Pass, second: Pass) {
 
   sweep_follows_the_clock(first, second.before)
   sweep_follows_the_clock(first, second.after)
+}
+
+// Two lines from one junction have different headings, unless they collide.
+pub proof fn separate_lines_diverge(at: Point, a: Line, b: Line) {
+  require a.ends_at(at) and b.ends_at(at) and a.from != a.to and b.from != b.to
+  require not collide(a, b)
+  claim diverge(arm(at, far_end(a, at)), arm(at, far_end(b, at)))
+
+  same_heading_overlaps(arm(at, far_end(a, at)), arm(at, far_end(b, at)))
+  ending_along_touches(at, a, far_end(b, at))
+  ending_along_touches(at, b, far_end(a, at))
+}
+
+pub spec fn far_end(line: Line, near: Point) -> Point {
+  if line.from == near { line.to } else { line.from }
 }
 
 // The way from a junction to a neighboring point.
@@ -75,4 +90,19 @@ proof fn turns_follow_the_clock(a: Arm, b: Arm, c: Arm) {
 
   // This rules out three arms in one half that are each clockwise of the last.
   prove turn(a, b) * c.y + turn(b, c) * a.y + turn(c, a) * b.y == 0
+}
+
+// Of two arms with one heading, either they're the same or one ends partway along the other.
+proof fn same_heading_overlaps(a: Arm, b: Arm) {
+  require (a.x != 0 or a.y != 0) and (b.x != 0 or b.y != 0)
+  claim diverge(a, b) or a == b or ends_along(a, b) or ends_along(b, a)
+}
+
+proof fn ending_along_touches(at: Point, line: Line, spot: Point) {
+  require line.ends_at(at)
+  claim ends_along(arm(at, spot), arm(at, far_end(line, at))) == line.passes_through(spot)
+}
+
+spec fn ends_along(a: Arm, b: Arm) -> Bool {
+  turn(a, b) == 0 and a.x * (b.x - a.x) + a.y * (b.y - a.y) > 0
 }

@@ -88,7 +88,8 @@ proof fn crossing_point(a: Line, b: Line) {
   claim turn(a, b) == i - cross(b.from, b.to, a.to) and turn(a, b) == j + cross(a.from, a.to, b.to)
 }
 
-spec fn meet(a: Line, b: Line, i: Int, j: Int, steps: Int) -> Bool {
+// Whether the spot i/steps of the way along `a` is the one j/steps of the way along `b`.
+pub spec fn meet(a: Line, b: Line, i: Int, j: Int, steps: Int) -> Bool {
   along(a.from.x, a.to.x, i, steps) == along(b.from.x, b.to.x, j, steps)
     and along(a.from.y, a.to.y, i, steps) == along(b.from.y, b.to.y, j, steps)
 }

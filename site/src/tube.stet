@@ -45,6 +45,13 @@ pub type Tube { pub readonly design: Frozen<Design>, pub readonly stretches: Lis
       not are_crowded(@design, @stretches[i].line.to, @stretches[j].line.to)
     }
   }
+  // A bend on bare paper keeps clear of every corner, even one that hasn't been reached.
+  claim every stretch in @stretches {
+    every stroke in @design.strokes {
+      not are_crowded(@design, stroke.line.from, stretch.line.to)
+        and not are_crowded(@design, stroke.line.to, stretch.line.to)
+    }
+  }
 
 pub fn Stretch.lights(self, stroke: Line) -> Bool { @layer == :front and @line.matches(stroke) }
 
