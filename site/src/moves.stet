@@ -2,6 +2,7 @@
 import ./design { Design }
 import ./geometry { Line, Point, largest_coordinate, line }
 import ./spot { Spot }
+import ./touching { stays_on_the_way }
 import ./tube { Layer, Tube, are_close, joint }
 
 // How near the pointer has to be, in centimeters.
@@ -12,14 +13,64 @@ const drag_slack = 2.8
 // Takes the tube straight to `target`. It glows if unlit strokes lead all the way there, and
 // otherwise it goes behind.
 pub fn reach(take tube: Tube, target: Point, stays_behind: Bool = false) -> Tube {
+  claim if succeeds { result.tip() == target and result.design == old tube.design }
+  claim if succeeds {
+    adds_a_jump(old tube, result)
+      or lengthens_a_jump(old tube, result)
+      or (not stays_behind and lights_straight_on(old tube, result, target))
+  }
+
+  // A move never puts out a stroke.
+  claim if succeeds {
+    every stroke in old tube.design.strokes {
+      if old tube.is_lit(stroke.line) { result.is_lit(stroke.line) }
+    }
+  }
+
   if not stays_behind and corners_to_light(tube, target) is some(corners) {
-    for corner in corners { tube.extend(corner, :front) }
+    for done, corner in corners {
+      invariant lights_straight_on(old tube, tube, target)
+      invariant tube.tip() == if done == 0 { old tube.tip() } else { corners[done - 1] }
+
+      tube.extend(corner, :front)
+    }
   } else {
     if only_lengthens(tube, target) { tube.retract() }
     tube.extend(target, :rear)
   }
 
   tube
+}
+
+spec fn adds_a_jump(before: Tube, after: Tube) -> Bool {
+  count = before.stretches.size
+  after.continues(before)
+    and after.stretches.size == count + 1
+    and after.stretches[count].layer == :rear
+}
+
+// Only the last stretch changes. It's black, and still goes everywhere that it went.
+spec fn lengthens_a_jump(before: Tube, after: Tube) -> Bool {
+  last = before.stretches.size - 1
+  if last < 0 or after.stretches.size != before.stretches.size { return false }
+  (shorter, longer) = (before.stretches[last], after.stretches[last])
+  after.stretches[..last] == before.stretches[..last]
+    and shorter.layer == :rear
+    and longer.layer == :rear
+    and longer.line.from == shorter.line.from
+    and longer.line.passes_through(shorter.line.to)
+}
+
+// All the new glass glows, and lies on the straight way to `target`.
+spec fn lights_straight_on(before: Tube, after: Tube, target: Point) -> Bool {
+  after.continues(before) and every i in before.stretches.size..after.stretches.size {
+    after.stretches[i].layer == :front
+      and is_on_the_way(before.tip(), after.stretches[i].line.to, target)
+  }
+}
+
+spec fn is_on_the_way(from: Point, spot: Point, target: Point) -> Bool {
+  spot == target or line(from, target).passes_through(spot)
 }
 
 // The layer that a move would take, or none if it would be refused.
@@ -29,12 +80,21 @@ pub fn layer_to(tube: Tube, target: Point, stays_behind: Bool) -> Layer? {
 }
 
 fn corners_to_light(tube: Tube, target: Point) -> List<Point>? {
+  claim if result is some(corners) {
+    (corners.last() else tube.tip()) == target
+      and every corner in corners { is_on_the_way(tube.tip(), corner, target) }
+  }
+
   var corners = List<Point>(), at = tube.tip()
   while at != target {
+    invariant at == (corners.last() else tube.tip())
+    invariant every corner in corners { is_on_the_way(tube.tip(), corner, target) }
+
     ahead = line(at, target)
     stroke = try strokes_from(tube.design, at)
       .first_where(it => { it.to == target or ahead.passes_through(it.to) })
     if tube.is_lit(stroke) { return none }
+    proof stays_on_the_way(tube.tip(), at, stroke.to, target)
     at = stroke.to
     corners.push(at)
   }

@@ -17,6 +17,43 @@ test "going a little further in a straight line isn't a bend, but turning is" {
   expect reach(traced("~10,10"), point(11, 9)) fails Refusal.too_close(_)
 }
 
+test "a jump that goes straight on through a corner keeps its join there, if there's room" {
+  expect reach(traced("~20,20"), point(25, 20)) == traced("~20,20 ~25,20")
+  expect reach(traced("~15,20"), point(25, 20)) == traced("~25,20")
+}
+
+fn blocks_long(way: Line) -> Int {
+  (way.to.x - way.from.x).abs() + (way.to.y - way.from.y).abs()
+}
+
+// Strokes never overlap, so those that lie along the way cover it if their lengths add up to it.
+fn is_covered_by_unlit_strokes(tube: Tube, way: Line) -> Bool {
+  along = tube.unlit().filter(it => {
+    [it.line.from, it.line.to].all(end => way.ends_at(end) or way.passes_through(end))
+  })
+
+  along.sum(it => blocks_long(it.line)) == blocks_long(way)
+}
+
+test "between any two corners, a move glows just when unlit strokes cover the way" {
+  design = Picture.all[each(0..4)].design()
+  for stroke in design.corners().flat_map(corner => strokes_from(design, corner)) {
+    tube = reach(Tube(Design { ..design, start: stroke.from }), stroke.to)
+    for target in design.corners() {
+      if are_close(tube.tip(), target) { continue }
+      glows = is_covered_by_unlit_strokes(tube, line(tube.tip(), target))
+      expect layer_to(tube, target, false) == if glows { Layer.front } else { Layer.rear }
+      expect layer_to(tube, target, true) == Layer.rear
+    }
+  }
+}
+
+test "a move goes behind all the way if only a later stroke on it is lit" {
+  tube = traced("20,20 ~30,20")
+  expect reach(traced("20,20 20,10 ~30,20"), point(10, 20)) == traced("20,20 20,10 ~30,20 ~10,20")
+  expect reach(tube, point(10, 20)) fails Refusal.runs_into(_)
+}
+
 test "a click snaps to a corner, then to an unlit stroke's end, and then to the grid" {
   tube = traced("20,20")
   expect aim(tube, Spot { x: 31.2, y: 19.0 }) == point(32, 20)

@@ -37,6 +37,36 @@ pub proof fn collision_has_a_spot(a: Line, b: Line) {
   crossing_point(a, b)
 }
 
+// A spot on the rest of a line is on the whole of it.
+pub proof fn stays_on_the_way(from: Point, at: Point, next: Point, to: Point) {
+  spec whole = Line { from, to }
+  spec rest = Line { from: at, to }
+  claim if whole.passes_through(at) and rest.passes_through(next) { whole.passes_through(next) }
+
+  if not whole.passes_through(at) or not rest.passes_through(next) { return }
+  lies_between(whole, at)
+  lies_between(rest, next)
+  prove cross(from, to, next) * (to.x - at.x)
+    == cross(at, to, next) * (to.x - from.x) + cross(from, to, at) * (to.x - next.x)
+  prove cross(from, to, next) * (to.y - at.y)
+    == cross(at, to, next) * (to.y - from.y) + cross(from, to, at) * (to.y - next.y)
+  prove cross(from, to, next) == 0
+  one_axis_decides(whole, next)
+}
+
+// On each axis that a line moves along, a spot that it passes through is between its ends.
+proof fn lies_between(line: Line, spot: Point) {
+  require line.passes_through(spot)
+
+  spec from = line.from
+  spec to = line.to
+  claim from != to
+  claim is_between(spot.x, from.x, to.x) or (spot.x == from.x and spot.x == to.x)
+  claim is_between(spot.y, from.y, to.y) or (spot.y == from.y and spot.y == to.y)
+
+  lies_along(line, spot)
+}
+
 // A spot that's i/steps of the way along one line, and j/steps of the way along another.
 spec data Meeting { i: Int, j: Int, steps: Int }
 

@@ -118,6 +118,12 @@ pub fn Tube.extend(edit self, to: Point, layer: Layer) {
   @stretches.push(@stretch_to(to, layer))
 }
 
+// Whether this is a tube for the same design, which begins with all of `start`.
+pub spec fn Tube.continues(self, start: Tube) -> Bool {
+  count = start.stretches.size
+  @design == start.design and count <= @stretches.size and @stretches[..count] == start.stretches
+}
+
 pub fn Tube.retract(edit self) { _ = @stretches.pop() }
 
 // The tube as it was when it had `count` stretches.
