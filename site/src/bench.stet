@@ -5,6 +5,7 @@ import extra/undo
 import ./advice { Refused }
 import ./bill { Bill }
 import ./geometry { Point, line }
+import ./hint { hint_for }
 import ./master
 import ./moves
 import ./saved { Job, Jobs, Score }
@@ -84,23 +85,14 @@ pub fn go_to(target: Point) {
 // Has the master bend one more stretch of the player's tube.
 pub fn take_hint() {
   if @work.is_finished() { return }
-  route = way_on() else {
+  hint = hint_for(@work, [@model, @hinted_route]) else {
     @refused = none
     @is_master_stumped = true
     return
   }
 
-  change_to(route.cut_to(@work.stretches.size + 1))
-  @hinted_route = route
-}
-
-// A finished tube that begins with the player's. A search is slow, so known routes come first.
-fn way_on() -> Tube? {
-  for known in [@model, @hinted_route] {
-    if known is some(route) and route.cut_to(@work.stretches.size) == @work { return route }
-  }
-
-  master.finish(@work)
+  change_to(hint.next)
+  @hinted_route = hint.route
 }
 
 pub fn start_over() { change_to(@work.cut_to(0)) }

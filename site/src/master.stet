@@ -19,12 +19,14 @@ data End { at: Point, arriving: Stretch? }
 
 // Finishes the tube as cheaply as the search can manage, which may not be the cheapest possible.
 pub fn finish(tube: Tube) -> Tube? {
-  claim if result is some(finished) { finished.is_finished() }
+  claim if result is some(finished) { finished.is_finished() and finished.continues(tube) }
 
   ends = loose_ends(tube)
   var tour = Tour(ends.map(a => ends.map(b => link_cost(a, b))))
   var best: Tube? = none, best_price = Int.max_value()
   for count in 0..most_proposals {
+    invariant if best is some(found) { found.is_finished() and found.continues(tube) }
+
     if count >= usual_proposals and best is not none { break }
     tour.improve(ends.size)
     candidate = bend(tube, ends, edit tour) else continue
@@ -64,8 +66,12 @@ fn link_cost(a: End, b: End) -> Int {
 
 // Bends the tour's order in glass, and tells the tour which links gave trouble.
 fn bend(take tube: Tube, ends: [End], edit tour: Tour) -> Tube? {
+  claim if result is some(bent) { bent.continues(old tube) }
+
   stops = tour.order.map(end => ends[end].at)
   for at in 0..stops.size by 2 {
+    invariant tube.continues(old tube)
+
     {
       if travel(edit tube, stops[at + 1]) == :detour { tour.penalize(at, detour_penalty) }
       if stops.get(at + 2) is some(corner) { tube.extend(corner, :front) }
@@ -82,6 +88,8 @@ type Way = direct | detour
 
 // Takes the tube to `target` on the rear layer, with one bend on the way if it needs that.
 fn travel(edit tube: Tube, target: Point) -> Way {
+  claim tube.continues(old tube)
+
   if tube.tip() == target { return :direct }
   refusal = tube.refusal(target, :rear) else {
     tube.extend(target, :rear)
@@ -89,6 +97,8 @@ fn travel(edit tube: Tube, target: Point) -> Way {
   }
 
   for via in waypoints(tube, target) {
+    invariant tube.continues(old tube)
+
     tube.extend(via, :rear) catch _ { continue }
     tube.extend(target, :rear) catch _ {
       tube.retract()

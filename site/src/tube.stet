@@ -128,6 +128,8 @@ pub fn Tube.retract(edit self) { _ = @stretches.pop() }
 
 // The tube as it was when it had `count` stretches.
 pub fn Tube.cut_to(take self, count: Size) -> Tube {
+  claim (old self).continues(result) and result.stretches.size == min(count, old @stretches.size)
+
   while @stretches.size > count { @retract() }
   self
 }
