@@ -9,8 +9,8 @@ pub fn centimeters(millimeters: Int) -> Text { "{millimeters / 10}.{millimeters 
 
 pub fn Refused.explanation(self) -> Text {
   match @reason {
-    :too_close(other) => {
-      gap = centimeters(line(other, @attempt.to).millimeters())
+    :too_close(bend, other) => {
+      gap = centimeters(line(other, bend).millimeters())
       "Too tight: the two marked bends would be {gap} apart, and they need {bend_gap} cm."
     }
     :runs_into(_) =>

@@ -34,10 +34,10 @@ pub view Fault(refused: Refused) {
   <g class="fault">
     <Segment along={refused.attempt} class="attempt"/>
     match refused.reason {
-      :too_close(other) => {
+      :too_close(bend, other) => {
         <Ring at={other} radius={F64(bend_gap)} class="room"/>
         <Ring at={other} radius={0.8} class="crowded other-bend"/>
-        <Ring at={refused.attempt.to} radius={0.8} class="crowded new-bend"/>
+        <Ring at={bend} radius={0.8} class="crowded new-bend"/>
       }
       :runs_into(other) => <Segment along={other} class="obstacle"/>
       :crosses_at(pass) => {

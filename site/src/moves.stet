@@ -1,6 +1,6 @@
 // What a click, a drag or an arrow key means. Whether it's allowed is for the tube to say.
 import ./design { Design }
-import ./geometry { Line, Point, largest_coordinate, line }
+import ./geometry { Line, Point, distance_squared, largest_coordinate, line }
 import ./spot { Spot }
 import ./touching { stays_on_the_way }
 import ./tube { Layer, Tube, are_close, joint }
@@ -27,10 +27,35 @@ pub fn reach(take tube: Tube, target: Point, stays_behind: Bool = false) -> Tube
     }
   }
 
+  // The two bends that get marked are one that the move needs, and one that's too near it.
+  claim if fails :too_close(bend, other) {
+    is_on_the_way(old tube.tip(), bend, target)
+      and is_taken(old tube, other)
+      and are_close(bend, other)
+  }
+
+  // A crowded bend on bare paper gets those marks, whatever else is wrong with the move.
+  claim if old tube.design.covers(target) and has_no_room(old tube, target) {
+    fails :too_close(bend, _) and bend == target
+  }
+
+  // These two have no marks to show.
+  claim never fails :off_the_drawing
+  claim never fails :already_lit
+
   if not stays_behind and corners_to_light(tube, target) is some(corners) {
     for done, corner in corners {
       invariant lights_straight_on(old tube, tube, target)
       invariant tube.tip() == if done == 0 { old tube.tip() } else { corners[done - 1] }
+      invariant every i in old tube.stretches.size..tube.stretches.size {
+        is_passed(tube.stretches[i].line, tube.tip(), target)
+      }
+
+      prove distance_squared(corner, target) < distance_squared(tube.tip(), target)
+      prove not (old tube).is_lit(line(tube.tip(), corner))
+      prove every i in 0..tube.stretches.size {
+        not tube.stretches[i].lights(line(tube.tip(), corner))
+      }
 
       tube.extend(corner, :front)
     }
@@ -73,6 +98,30 @@ spec fn is_on_the_way(from: Point, spot: Point, target: Point) -> Bool {
   spot == target or line(from, target).passes_through(spot)
 }
 
+// Whether a stretch ends at `spot`, or one will have to.
+spec fn is_taken(tube: Tube, spot: Point) -> Bool {
+  spot == tube.design.start
+    or tube.design.has_corner(spot)
+    or tube.stretches.any(it => it.line.to == spot)
+}
+
+// Whether `spot` is bare paper, and near a corner, an earlier bend, or a tip that would become one.
+spec fn has_no_room(tube: Tube, spot: Point) -> Bool {
+  if tube.design.has_corner(spot) or spot == tube.tip() { return false }
+  is_near_a_corner = any stroke in tube.design.strokes {
+    are_close(stroke.line.from, spot) or are_close(stroke.line.to, spot)
+  }
+
+  is_near_a_bend = any i in 0..tube.stretches.size - 1 {
+    are_close(tube.stretches[i].line.to, spot)
+  }
+
+  goes_straight_on = tube.stretches.last() is some(last)
+    and last.layer == :rear
+    and line(last.line.from, spot).passes_through(tube.tip())
+  is_near_a_corner or is_near_a_bend or (are_close(tube.tip(), spot) and not goes_straight_on)
+}
+
 // The layer that a move would take, or none if it would be refused.
 pub fn layer_to(tube: Tube, target: Point, stays_behind: Bool) -> Layer? {
   next = reach(tube, target, stays_behind: stays_behind) catch _ { return none }
@@ -85,21 +134,51 @@ fn corners_to_light(tube: Tube, target: Point) -> List<Point>? {
       and every corner in corners { is_on_the_way(tube.tip(), corner, target) }
   }
 
+  claim if result is some(corners) { follows_unlit_strokes(tube, corners, target) }
+  claim terminates
+
   var corners = List<Point>(), at = tube.tip()
   while at != target {
     invariant at == (corners.last() else tube.tip())
     invariant every corner in corners { is_on_the_way(tube.tip(), corner, target) }
+    invariant follows_unlit_strokes(tube, corners, target)
+    decreases distance_squared(at, target)
 
     ahead = line(at, target)
     stroke = try strokes_from(tube.design, at)
       .first_where(it => { it.to == target or ahead.passes_through(it.to) })
     if tube.is_lit(stroke) { return none }
     proof stays_on_the_way(tube.tip(), at, stroke.to, target)
+    proof comes_nearer(at, stroke.to, target)
     at = stroke.to
     corners.push(at)
   }
 
   corners
+}
+
+// Each corner is nearer the target than all that came before it, so no stroke is followed twice.
+spec fn follows_unlit_strokes(tube: Tube, corners: [Point], target: Point) -> Bool {
+  every j, corner in corners {
+    stroke = line(if j == 0 { tube.tip() } else { corners[j - 1] }, corner)
+    tube.design.has_stroke(stroke)
+      and not tube.is_lit(stroke)
+      and distance_squared(corner, target) < distance_squared(tube.tip(), target)
+      and every i in 0..j {
+        distance_squared(corner, target) < distance_squared(corners[i], target)
+      }
+  }
+}
+
+// Whether neither end of `glass` is nearer the target than `tip` is.
+spec fn is_passed(glass: Line, tip: Point, target: Point) -> Bool {
+  distance_squared(tip, target)
+    <= min(distance_squared(glass.from, target), distance_squared(glass.to, target))
+}
+
+proof fn comes_nearer(at: Point, next: Point, target: Point) {
+  require at != target and is_on_the_way(at, next, target)
+  claim 0 <= distance_squared(next, target) < distance_squared(at, target)
 }
 
 // Going straight on at the rear makes no bend, so the old tip mustn't be counted as one. A join is

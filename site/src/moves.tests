@@ -1,3 +1,4 @@
+import ./design { draw }
 import ./geometry { point }
 import ./pictures { Picture }
 import ./samples { plus_sign, traced }
@@ -14,7 +15,7 @@ test "a move lights the unlit strokes that it follows, and a jump or a repeat go
 test "going a little further in a straight line isn't a bend, but turning is" {
   expect reach(traced("~10,10"), point(10, 9)) == traced("~10,9")
   expect reach(traced("~30,20"), point(32, 20)) == traced("~32,20")
-  expect reach(traced("~10,10"), point(11, 9)) fails Refusal.too_close(_)
+  expect reach(traced("~10,10"), point(11, 9)) fails Refusal.too_close(_, _)
 }
 
 test "a jump that goes straight on through a corner keeps its join there, if there's room" {
@@ -52,6 +53,12 @@ test "a move goes behind all the way if only a later stroke on it is lit" {
   tube = traced("20,20 ~30,20")
   expect reach(traced("20,20 20,10 ~30,20"), point(10, 20)) == traced("20,20 20,10 ~30,20 ~10,20")
   expect reach(tube, point(10, 20)) fails Refusal.runs_into(_)
+}
+
+test "a move along several strokes blames the bend that's too close, and not its target" {
+  tube = Tube(Design { ..plus_sign().design, strokes: draw(:pink, "10,20 20,20 22,20 30,20") })
+  too_close = Refusal.too_close(point(22, 20), point(20, 20))
+  expect reach(tube, point(30, 20)) fails reason and reason == too_close
 }
 
 test "a click snaps to a corner, then to an unlit stroke's end, and then to the grid" {

@@ -17,7 +17,7 @@ pub type Refusal =
   | already_lit
   | runs_into(other: Line)
   | crosses_at(pass: Pass)
-  | too_close(other: Point)
+  | too_close(bend: Point, other: Point)
 
 pub type Tube { pub readonly design: Frozen<Design>, pub readonly stretches: List<Stretch> }
   // It's one continuous tube, from the first electrode.
@@ -112,6 +112,7 @@ pub fn Tube.extend(edit self, to: Point, layer: Layer) {
   claim succeeds == (old @refusal(to, layer) is none)
   claim if succeeds { @stretches == old @stretches + [old @stretch_to(to, layer)] }
   claim if fails { identical(self, old self) }
+  claim if fails reason { old @refusal(to, layer) == reason }
   claim identical(@design, old @design)
 
   if @refusal(to, layer) is some(refusal) { fail refusal }
@@ -141,7 +142,7 @@ pub fn Tube.refusal(self, to: Point, layer: Layer) -> Refusal? {
   if not @design.covers(to) { return :off_the_sheet }
   if layer == :front and not @design.has_stroke(next.line) { return :off_the_drawing }
   if layer == :front and @is_lit(next.line) { return :already_lit }
-  if @bend_near(to) is some(other) { return :too_close(other) }
+  if @bend_near(to) is some(other) { return :too_close(to, other) }
   if @stretches.first_where(it => it.blocks(next)) is some(other) { return :runs_into(other.line) }
   if @joint_crossed_by(next) is some(pass) { return :crosses_at(pass) }
   none
@@ -159,10 +160,10 @@ spec fn Tube.is_to_blame(self, reason: Refusal, next: Stretch) -> Bool {
       pass == joint(@stretches[i - 1], @stretches[i])
         and joints_cross(@stretches[i - 1], @stretches[i], @stretches[@stretches.size - 1], next)
     }
-    :too_close(other) if other == @tip() => are_close(other, to)
-    :too_close(other) => {
+    :too_close(bend, other) if other == @tip() => bend == to and are_close(other, to)
+    :too_close(bend, other) => {
       is_a_bend = @design.has_corner(other) or @stretches.any(it => it.line.to == other)
-      is_a_bend and are_crowded(@design, other, to)
+      bend == to and is_a_bend and are_crowded(@design, other, to)
     }
   }
 }

@@ -50,13 +50,14 @@ test "at a junction, the tube may turn away from itself but can't cut across" {
 }
 
 test "a hop between two corners is refused if its bends would be too close" {
-  expect traced("20,20 30,20").refusal(point(32, 20), :rear) == Refusal.too_close(point(30, 20))
+  tube = traced("20,20 30,20")
+  expect tube.refusal(point(32, 20), :rear) == Refusal.too_close(point(32, 20), point(30, 20))
 }
 
 test "a bend on bare paper keeps 3 cm from earlier bends, and from corners still to come" {
   tube = traced("~5,5 ~20,10 20,20")
-  expect tube.refusal(point(7, 7), :rear) == Refusal.too_close(point(5, 5))
+  expect tube.refusal(point(7, 7), :rear) == Refusal.too_close(point(7, 7), point(5, 5))
   expect tube.refusal(point(8, 7), :rear) is none
-  expect tube.refusal(point(18, 28), :rear) == Refusal.too_close(point(20, 30))
+  expect tube.refusal(point(18, 28), :rear) == Refusal.too_close(point(18, 28), point(20, 30))
   expect tube.refusal(point(17, 30), :rear) is none
 }
