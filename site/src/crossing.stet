@@ -10,8 +10,29 @@ pub proof fn passes_cross_when_arms_alternate(first: Pass, second: Pass) {
   sweep_follows_the_clock(first, second.after)
 }
 
+// The same holds wherever `a` joins `b` and `c` joins `d`, if no two of those collide.
+pub proof fn joints_cross_when_arms_alternate(a: Line, b: Line, c: Line, d: Line) {
+  spec first = Pass { before: a.from, at: a.to, after: b.to }
+  spec second = Pass { before: c.from, at: c.to, after: d.to }
+
+  require b.from == a.to and c.to == a.to and d.from == a.to
+  require a.from != a.to and b.from != b.to and c.from != c.to and d.from != d.to
+  require not (collide(a, b) or collide(a, c) or collide(a, d))
+  require not (collide(b, c) or collide(b, d) or collide(c, d))
+
+  claim first.is_crossed_by(second) == arms_alternate(first, second)
+
+  separate_lines_diverge(a.to, a, b)
+  separate_lines_diverge(a.to, a, c)
+  separate_lines_diverge(a.to, a, d)
+  separate_lines_diverge(a.to, b, c)
+  separate_lines_diverge(a.to, b, d)
+  separate_lines_diverge(a.to, c, d)
+  passes_cross_when_arms_alternate(first, second)
+}
+
 // Two lines from one junction have different headings, unless they collide.
-pub proof fn separate_lines_diverge(at: Point, a: Line, b: Line) {
+proof fn separate_lines_diverge(at: Point, a: Line, b: Line) {
   require a.ends_at(at) and b.ends_at(at) and a.from != a.to and b.from != b.to
   require not collide(a, b)
   claim diverge(arm(at, far_end(a, at)), arm(at, far_end(b, at)))
@@ -21,14 +42,14 @@ pub proof fn separate_lines_diverge(at: Point, a: Line, b: Line) {
   ending_along_touches(at, b, far_end(a, at))
 }
 
-pub spec fn far_end(line: Line, near: Point) -> Point {
+spec fn far_end(line: Line, near: Point) -> Point {
   if line.from == near { line.to } else { line.from }
 }
 
 // The way from a junction to a neighboring point.
-pub spec data Arm { x: Int, y: Int }
+spec data Arm { x: Int, y: Int }
 
-pub spec fn arm(at: Point, to: Point) -> Arm { Arm { x: to.x - at.x, y: to.y - at.y } }
+spec fn arm(at: Point, to: Point) -> Arm { Arm { x: to.x - at.x, y: to.y - at.y } }
 
 // Whether a clock's hand that sets out from three o'clock passes the arm before it gets to nine.
 spec fn Arm.is_in_first_half(self) -> Bool { @y > 0 or (@y == 0 and @x > 0) }
@@ -42,11 +63,11 @@ spec fn Arm.precedes(self, other: Arm) -> Bool {
 spec fn turn(a: Arm, b: Arm) -> Int { a.x * b.y - a.y * b.x }
 
 // Whether both arms have a heading, and it isn't the same one.
-pub spec fn diverge(a: Arm, b: Arm) -> Bool {
+spec fn diverge(a: Arm, b: Arm) -> Bool {
   (a.x != 0 or a.y != 0) and (b.x != 0 or b.y != 0) and (a.precedes(b) or b.precedes(a))
 }
 
-pub spec fn have_four_headings(first: Pass, second: Pass) -> Bool {
+spec fn have_four_headings(first: Pass, second: Pass) -> Bool {
   (a, b) = (arm(first.at, first.before), arm(first.at, first.after))
   (c, d) = (arm(first.at, second.before), arm(first.at, second.after))
   diverge(a, b)

@@ -1,10 +1,10 @@
 // The brief's rules, as a player would see them broken. The claims on Tube call the same helpers as
 // its code, so a slip in one would change both. These use only coordinates and layers.
-import ./crossing { arms_alternate, passes_cross_when_arms_alternate, separate_lines_diverge }
+import ./crossing { arms_alternate, joints_cross_when_arms_alternate }
 import ./design { Design }
-import ./geometry { Line, Pass, Point }
+import ./geometry { Line, Pass, Point, collide }
 import ./touching { meet, shared_spot_collides }
-import ./tube { Tube }
+import ./tube { Layer, Stretch, Tube, joint }
 
 pub proof fn a_finished_sign_is_the_drawing(tube: Tube) {
   require tube.is_finished()
@@ -46,13 +46,7 @@ pub proof fn never_cuts_across(tube: Tube, m: Size, n: Size) {
 
   claim not arms_alternate(first, second)
 
-  separate_lines_diverge(first.at, a.line, b.line)
-  separate_lines_diverge(first.at, a.line, c.line)
-  separate_lines_diverge(first.at, a.line, d.line)
-  separate_lines_diverge(first.at, b.line, c.line)
-  separate_lines_diverge(first.at, b.line, d.line)
-  separate_lines_diverge(first.at, c.line, d.line)
-  passes_cross_when_arms_alternate(first, second)
+  joints_cross_when_arms_alternate(a.line, b.line, c.line, d.line)
 }
 
 pub proof fn bends_have_room(tube: Tube, m: Size, n: Size) {
@@ -73,6 +67,67 @@ pub proof fn no_glass_is_out_of_sight(tube: Tube) {
   claim every it in tube.stretches {
     is_in_sight(tube.design, it.line.from) and is_in_sight(tube.design, it.line.to)
   }
+}
+
+// A player is never stopped by a rule that the stretch wouldn't break.
+pub proof fn refusals_are_fair(tube: Tube, to: Point, layer: Layer) {
+  spec way = Line { from: tube.stretches.last()?.line.to else tube.design.start, to }
+  claim match tube.refusal(to, layer) {
+    none => true
+    some(:off_the_sheet) => not is_in_sight(tube.design, to)
+    some(:off_the_drawing) =>
+      layer == :front and not tube.design.strokes.any(it => have_same_ends(it.line, way))
+    some(:already_lit) => layer == :front
+      and tube.stretches.any(it => it.layer == :front and have_same_ends(it.line, way))
+    some(:too_close(bend, other)) => {
+      are_both_corners = is_corner(tube.design, bend) and is_corner(tube.design, other)
+      bend == to and not are_3_cm_apart(bend, other) and (other == way.from or not are_both_corners)
+    }
+    some(:runs_into(other)) =>
+      tube.stretches.has(Stretch { line: other, layer }) and collide(other, way)
+    some(:crosses_at(pass)) => {
+      tube.stretches.last() is some(last)
+        and last.layer == layer
+        and last.line.to == pass.at
+        and tube.stretches.has(Stretch { line: Line { from: pass.before, to: pass.at }, layer })
+        and tube.stretches.has(Stretch { line: Line { from: pass.at, to: pass.after }, layer })
+        and arms_alternate(pass, Pass { before: last.line.from, at: pass.at, after: to })
+    }
+  }
+
+  if tube.refusal(to, layer) is some(:crosses_at(_)) {
+    next_joint_is_judged_rightly(tube, Stretch { line: way, layer })
+  }
+}
+
+proof fn next_joint_is_judged_rightly(tube: Tube, next: Stretch) {
+  spec glass = tube.stretches
+
+  require glass.size > 0 and next.line.from == tube.tip() and next.line.to != tube.tip()
+  require every it in glass { it.layer != next.layer or not collide(it.line, next.line) }
+
+  claim every m in 1..glass.size {
+    is_judged_rightly(glass[m - 1], glass[m], glass[glass.size - 1], next)
+  } by {
+    if share_a_junction(glass[m - 1], glass[m], glass[glass.size - 1], next) {
+      prove m < glass.size - 1
+      joints_cross_when_arms_alternate(
+        glass[m - 1].line,
+        glass[m].line,
+        glass[glass.size - 1].line,
+        next.line,
+      )
+    }
+  }
+}
+
+spec fn share_a_junction(a: Stretch, b: Stretch, c: Stretch, d: Stretch) -> Bool {
+  a.line.to == c.line.to and a.layer == d.layer and b.layer == d.layer and c.layer == d.layer
+}
+
+spec fn is_judged_rightly(a: Stretch, b: Stretch, c: Stretch, d: Stretch) -> Bool {
+  (first, second) = (joint(a, b), joint(c, d))
+  not share_a_junction(a, b, c, d) or first.is_crossed_by(second) == arms_alternate(first, second)
 }
 
 spec fn have_same_ends(a: Line, b: Line) -> Bool { a == b or (a.from == b.to and a.to == b.from) }
