@@ -3,7 +3,7 @@ import json { Json }
 import ./bill { Rating }
 import ./design { Design }
 import ./geometry { Coordinate, point }
-import ./tube { Tube }
+import ./tube { Layer, Tube }
 
 pub data Stop { x: Coordinate, y: Coordinate, is_lit: Bool }
 pub Stop is Json
@@ -49,10 +49,50 @@ pub fn Job.note_score(edit self, score: Score) {
 // A save may have been edited, or made for an older drawing. So it's bent again under the rules, as
 // far as they allow.
 pub fn Job.restore(self, design: Design) -> Tube {
+  claim result.design == Frozen.of(design) and follows(result, @stops)
+  claim if @stops.get(result.stretches.size) is some(stop) {
+    result.refusal(point(stop.x, stop.y), stop.layer()) is not none
+  }
+
   var tube = Tube(design)
-  for stop in @stops {
-    tube.extend(point(stop.x, stop.y), if stop.is_lit { :front } else { :rear }) catch _ { break }
+  for done, stop in @stops {
+    invariant tube.design == Frozen.of(design)
+    invariant tube.stretches.size == done and follows(tube, @stops)
+
+    tube.extend(point(stop.x, stop.y), stop.layer()) catch _ { break }
   }
 
   tube
+}
+
+fn Stop.layer(self) -> Layer {
+  if @is_lit { :front } else { :rear }
+}
+
+// Whether the tube goes by these stops, as far as it goes at all.
+spec fn follows(tube: Tube, path: [Stop]) -> Bool {
+  tube.stretches.size <= path.size and every i, it in tube.stretches {
+    it.line.to == point(path[i].x, path[i].y) and it.layer == path[i].layer()
+  }
+}
+
+pub proof fn a_saved_tube_comes_back(tube: Tube, job: Job, design: Design) {
+  require job.stops == stops(tube) and tube.design == Frozen.of(design)
+  claim job.restore(design) == tube
+
+  restored = job.restore(design)
+  count = restored.stretches.size
+  prove every i in 0..count { restored.stretches[i].line.to == tube.stretches[i].line.to }
+  prove every i in 0..count { restored.stretches[i] == tube.stretches[i] }
+  if count < tube.stretches.size { can_be_bent_again(restored, tube) }
+}
+
+// The rules refuse no stretch that a tube can have.
+proof fn can_be_bent_again(start: Tube, whole: Tube) {
+  require whole.continues(start) and start.stretches.size < whole.stretches.size
+
+  spec next = whole.stretches[start.stretches.size]
+  claim start.refusal(next.line.to, next.layer) is none
+
+  prove start.stretch_to(next.line.to, next.layer) == next
 }
