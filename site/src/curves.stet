@@ -10,9 +10,15 @@ pub data Piece { key number: Int, path: Text, tint: Tint? }
 data HalfBend { straight: Spot, control: Spot, middle: Spot }
 
 pub fn pieces(tube: Tube) -> List<Piece> {
+  claim result.size == tube.stretches.size
+  claim every i, piece in result { (piece.tint is none) == (tube.stretches[i].layer == :rear) }
+
   stretches = tube.stretches
   var pieces = List<Piece>()
   for i, stretch in stretches {
+    invariant pieces.size == i
+    invariant every j, piece in pieces { (piece.tint is none) == (stretches[j].layer == :rear) }
+
     before = stretches.get(i - 1).map(it => it.reversed())
     path = rounded(stretch, before, stretches.get(i + 1))
     tint = tube.design.strokes.first_where(it => stretch.lights(it.line))?.tint
