@@ -1,21 +1,7 @@
 import test_tabs { BrowserTab, css, open_tab, wait }
-import ./playing { advice_text, drawn, layers }
+import ./playing { advice_text, drawn, layers, move_by }
 
 with test_tabs
-
-// Makes a move by keyboard, to the spot that's this many centimeters from the tip.
-fn move_by(tab: BrowserTab, dx: Int, dy: Int) {
-  tab.focus(css("#board"))
-  for _ in 0..dx.abs() {
-    tab.press(if dx < 0 { "shift+left" } else { "shift+right" })
-  }
-
-  for _ in 0..dy.abs() {
-    tab.press(if dy < 0 { "shift+up" } else { "shift+down" })
-  }
-
-  tab.press("enter")
-}
 
 // An N, whose tube has gone behind from A at 6,22 to a bend at 4,14, and on to its tip at 11,14.
 fn open_bent_sign() -> BrowserTab {

@@ -15,6 +15,20 @@ pub fn click_along(tab: BrowserTab, path: Str) {
   }
 }
 
+// Makes a move by keyboard, to the spot that's this many centimeters from the tip.
+pub fn move_by(tab: BrowserTab, dx: Int, dy: Int) {
+  tab.focus(css("#board"))
+  for _ in 0..dx.abs() {
+    tab.press(if dx < 0 { "shift+left" } else { "shift+right" })
+  }
+
+  for _ in 0..dy.abs() {
+    tab.press(if dy < 0 { "shift+up" } else { "shift+down" })
+  }
+
+  tab.press("enter")
+}
+
 // Some attributes of one element, joined by commas.
 pub fn drawn(tab: BrowserTab, selector: Str, names: Str = "cx cy") -> Text {
   names.words().list().map(name => tab.attribute(css(selector), name) else "?").join(",")

@@ -1,0 +1,118 @@
+// Long runs of play, which check the state that joins the proved rules to the screen.
+import random
+import test_tabs { BrowserTab, css, open_tab }
+import ./bill { Bill }
+import ./design { points }
+import ./geometry { Point }
+import ./lettering
+import ./moves
+import ./playing { drawn, layers, move_by }
+import ./tube { Tube }
+
+with test_tabs
+
+// An N takes two bends and no black glass.
+const masters_price = 400
+
+// What the bench should hold, with plain lists for Undo and Redo.
+data Model {
+  tube: Tube,
+  past: List<Tube> = [],
+  future: List<Tube> = [],
+  goes_behind: Bool = false,
+  is_refused: Bool = false,
+  prices_paid: List<Int> = [],
+}
+
+fn Model.take_up(edit self, take tube: Tube) {
+  if tube.is_finished() { @prices_paid.push(Bill(tube.stretches).total()) }
+  @tube = tube
+  @goes_behind = false
+  @is_refused = false
+}
+
+fn Model.change(edit self, take tube: Tube) {
+  @past.push(@tube)
+  @future = []
+  @take_up(tube)
+}
+
+fn Model.move(edit self, tab: BrowserTab, target: Point) {
+  if @tube.is_finished() or target == @tube.tip() { return }
+  move_by(tab, target.x - @tube.tip().x, target.y - @tube.tip().y)
+  next = moves.reach(@tube, target, stays_behind: @goes_behind) catch _ {
+    @is_refused = true
+    return
+  }
+
+  @change(next)
+}
+
+type Step = light | jump | wander | go_behind | back | forward | start_again | reload
+
+// Takes the step both on the page and in the model.
+fn Model.play(edit self, tab: BrowserTab, step: Step, edit rng: random.Rng) {
+  design = copy @tube.design
+  match step {
+    :light => @move(tab, rng.choice(moves.next_corners(@tube)) else design.end)
+    :jump => @move(tab, rng.choice(design.corners()) else design.end)
+    :wander => @move(tab, design.on_sheet(rng.below(design.width), rng.below(design.height)))
+    :go_behind => {
+      tab.press("b")
+      @goes_behind = not @goes_behind
+    }
+    :back => if @past.pop() is some(earlier) {
+      tab.press("ctrl+z")
+      @future.push(@tube)
+      @take_up(earlier)
+    }
+    :forward => if @future.pop() is some(later) {
+      tab.press("ctrl+shift+z")
+      @past.push(@tube)
+      @take_up(later)
+    }
+    :start_again => if not @tube.stretches.is_empty() {
+      tab.click("Start over")
+      @change(@tube.cut_to(0))
+    }
+    :reload => {
+      tab.reload()
+      past = List.filled_by(@tube.stretches.size, count => @tube.cut_to(count))
+      self = Model { tube: @tube, past, prices_paid: @prices_paid }
+    }
+  }
+}
+
+fn Model.expect_shown(self, tab: BrowserTab) {
+  glass = @tube.stretches
+  lit = glass.count(it => it.layer == :front)
+  expect tab.is_visible("It's lit!") == @tube.is_finished()
+  if not @tube.is_finished() {
+    expect drawn(tab, ".tip") == "{@tube.tip().x},{@tube.tip().y}"
+    expect layers(tab) == (lit, glass.size - lit)
+  }
+
+  prices = [some(Bill(glass).total()), some(masters_price), @prices_paid.min()].filter_map(it => it)
+  expect tab.texts(css("#bill dd"))[2..] == prices.map(it => bill.dollars(it))
+  expect tab.is_disabled("Undo") == @past.is_empty()
+    and tab.is_disabled("Redo") == @future.is_empty()
+  expect tab.attribute("Go behind", "aria-pressed") == "{@goes_behind}"
+  expect (tab.count(css(".fault")) == 1) == @is_refused
+}
+
+test "through random play on an N, the page agrees with a plain model" {
+  set_time_limit(120s)
+  tab = open_tab("/?words=N")
+  var model = Model { tube: Tube(lettering.write("N")) }, rng = random.new(each(0..6))
+
+  // Random play may never finish the sign, so each run begins with a dear finish to improve on.
+  for target in points("6,6 2,6 2,2 6,6 16,22 16,6") { model.move(tab, target) }
+  expect model.prices_paid == [2370]
+
+  for _ in 0..60 {
+    // Lighting is favored, so that the sign gets finished.
+    step: Step = if rng.below(3) == 0 { :light } else { Step.all[rng.below(Step.all.size)] }
+    model.play(tab, step, edit rng)
+    model.expect_shown(tab)
+  }
+}
