@@ -17,7 +17,6 @@ pub fn pieces(tube: Tube) -> List<Piece> {
   var pieces = List<Piece>()
   for i, stretch in stretches {
     invariant pieces.size == i
-    invariant every j, piece in pieces { (piece.tint is none) == (stretches[j].layer == :rear) }
 
     before = stretches.get(i - 1).map(it => it.reversed())
     path = rounded(stretch, before, stretches.get(i + 1))

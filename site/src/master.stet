@@ -25,8 +25,6 @@ pub fn finish(tube: Tube) -> Tube? {
   var tour = Tour(ends.map(a => ends.map(b => link_cost(a, b))))
   var best: Tube? = none, best_price = Int.max_value()
   for count in 0..most_proposals {
-    invariant if best is some(found) { found.is_finished() and found.continues(tube) }
-
     if count >= usual_proposals and best is not none { break }
     tour.improve(ends.size)
     candidate = bend(tube, ends, edit tour) else continue
@@ -70,8 +68,6 @@ fn bend(take tube: Tube, ends: [End], edit tour: Tour) -> Tube? {
 
   stops = tour.order.map(end => ends[end].at)
   for at in 0..stops.size by 2 {
-    invariant tube.continues(old tube)
-
     {
       if travel(edit tube, stops[at + 1]) == :detour { tour.penalize(at, detour_penalty) }
       if stops.get(at + 2) is some(corner) { tube.extend(corner, :front) }

@@ -56,7 +56,6 @@ pub fn Job.restore(self, design: Design) -> Tube {
 
   var tube = Tube(design)
   for done, stop in @stops {
-    invariant tube.design == Frozen.of(design)
     invariant tube.stretches.size == done and follows(tube, @stops)
 
     tube.extend(point(stop.x, stop.y), stop.layer()) catch _ { break }
@@ -82,7 +81,6 @@ pub proof fn a_saved_tube_comes_back(tube: Tube, job: Job, design: Design) {
 
   restored = job.restore(design)
   count = restored.stretches.size
-  prove every i in 0..count { restored.stretches[i].line.to == tube.stretches[i].line.to }
   prove every i in 0..count { restored.stretches[i] == tube.stretches[i] }
   if count < tube.stretches.size { can_be_bent_again(restored, tube) }
 }

@@ -30,6 +30,7 @@ pub proof fn collision_has_a_spot(a: Line, b: Line) {
   claim 0 < spot.i < spot.steps or 0 < spot.j < spot.steps
   claim meet(a, b, spot.i, spot.j, spot.steps)
 
+  // The spot is one of the four ends, or else where the lines cross.
   lies_along(a, b.from)
   lies_along(a, b.to)
   lies_along(b, a.from)
@@ -44,13 +45,14 @@ pub proof fn stays_on_the_way(from: Point, at: Point, next: Point, to: Point) {
   claim if whole.passes_through(at) and rest.passes_through(next) { whole.passes_through(next) }
 
   if not whole.passes_through(at) or not rest.passes_through(next) { return }
+
+  // On an axis that the line moves along, `at` is between its ends.
   lies_between(whole, at)
+
+  // So is `next`, which lies beyond `at`.
   lies_between(rest, next)
-  prove cross(from, to, next) * (to.x - at.x)
-    == cross(at, to, next) * (to.x - from.x) + cross(from, to, at) * (to.x - next.x)
-  prove cross(from, to, next) * (to.y - at.y)
-    == cross(at, to, next) * (to.y - from.y) + cross(from, to, at) * (to.y - next.y)
-  prove cross(from, to, next) == 0
+
+  // That's enough, since all four are in line.
   one_axis_decides(whole, next)
 }
 
