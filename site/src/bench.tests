@@ -16,6 +16,15 @@ test "each sign's tube is kept through a reload and a visit to another, and can 
   expect layers(tab) == (2, 0)
 }
 
+test "Undo and Redo are saved too" {
+  tab = open_tab("/?words=M")
+  for _ in 0..3 { tab.click("Hint") }
+  for _ in 0..2 { tab.click("Undo") }
+  expect layers(open_tab("/?words=M")) == (1, 0)
+  tab.click("Redo")
+  expect layers(open_tab("/?words=M")) == (2, 0)
+}
+
 test "the best price is kept after a dearer try, and replaced after a cheaper one" {
   tab = open_tab("/?words=N")
   click_along(tab, "6,6 2,6 2,2 6,6 16,22 16,6")
