@@ -1,5 +1,6 @@
 // The brief's rules, as a player would see them broken. The claims on Tube call the same helpers as
-// its code, so a slip in one would change both. These use only coordinates and layers.
+// its code, so a slip in one would change both. These use only coordinates and layers, and
+// `collide`, which touching.stet proves exact.
 import ./crossing { arms_alternate, joints_cross_when_arms_alternate }
 import ./design { Design }
 import ./geometry { Line, Pass, Point, collide }
