@@ -7,17 +7,15 @@ import ./geometry { Line, Pass, Point, collide }
 import ./touching { meet, shared_spot_collides }
 import ./tube { Layer, Stretch, Tube, joint }
 
-pub proof fn a_finished_sign_is_the_drawing(tube: Tube) {
-  require tube.is_finished()
-  claim every stroke in tube.design.strokes {
-    tube.stretches.count(it => it.layer == :front and have_same_ends(it.line, stroke.line)) == 1
-  }
-
+pub proof fn each_stroke_glows_once(tube: Tube) {
+  spec design = tube.design
+  spec is_at_b = (tube.stretches.last()?.line.to else design.start) == design.end
+  spec is_all_lit = every stroke in design.strokes { times_lit(tube, stroke.line) == 1 }
+  claim tube.is_finished() == (is_all_lit and is_at_b)
+  claim every stroke in design.strokes { times_lit(tube, stroke.line) <= 1 }
   claim every it in tube.stretches {
-    it.layer == :rear or any stroke in tube.design.strokes { have_same_ends(it.line, stroke.line) }
+    it.layer == :rear or any stroke in design.strokes { have_same_ends(it.line, stroke.line) }
   }
-
-  claim if tube.stretches.last() is some(last) { last.line.to == tube.design.end }
 }
 
 // If two stretches on a layer share a spot, it's an end of both.
@@ -129,6 +127,10 @@ spec fn share_a_junction(a: Stretch, b: Stretch, c: Stretch, d: Stretch) -> Bool
 spec fn is_judged_rightly(a: Stretch, b: Stretch, c: Stretch, d: Stretch) -> Bool {
   (first, second) = (joint(a, b), joint(c, d))
   not share_a_junction(a, b, c, d) or first.is_crossed_by(second) == arms_alternate(first, second)
+}
+
+spec fn times_lit(tube: Tube, stroke: Line) -> Int {
+  tube.stretches.count(it => it.layer == :front and have_same_ends(it.line, stroke))
 }
 
 spec fn have_same_ends(a: Line, b: Line) -> Bool { a == b or (a.from == b.to and a.to == b.from) }
