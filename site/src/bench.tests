@@ -75,6 +75,18 @@ test "an edited save is cut off where it leaves the sheet" {
   expect drawn(tab, ".tip") == "10,14" and layers(tab) == (1, 0)
 }
 
+test "a stop that's far off one sign's sheet doesn't cost another sign its stars" {
+  tab = open_tab("/")
+  flamingo = `"Flamingo":{"stops":[{"x":10,"y":14,"is_lit":true},{"x":201,"y":5,"is_lit":false}]}`
+  island = `"Island":{"best":{"price":30000,"stars":2}}`
+  tab.store(:local, "jobs", `{"by_title":{` + "{flamingo},{island}" + `}}`)
+  tab.reload()
+  expect tab.count(css("nav .earned")) == 2 and layers(tab) == (1, 0)
+  tab.click("Undo")
+  tab.reload()
+  expect tab.count(css("nav .earned")) == 2 and layers(tab) == (0, 0)
+}
+
 test "a saved score with impossible stars is ignored and replaced, and other signs keep theirs" {
   tab = open_tab("/?sign=heart")
   heart = `"Heart":{"best":{"price":1,"stars":` + each("-2", "0", "4", "99") + `}}`
