@@ -87,6 +87,38 @@ test "a stop that's far off one sign's sheet doesn't cost another sign its stars
   expect tab.count(css("nav .earned")) == 2 and layers(tab) == (0, 0)
 }
 
+const second_stop = `{"x":12,"y":16,"is_lit":true}`
+const both_stops = `[{"x":6,"y":6,"is_lit":false},` + second_stop + `]`
+const best_score = `{"price":900,"stars":1}`
+const whole_job = `{"stops":` + both_stops + `,"best":` + best_score + `}`
+
+// Each part of an M's saved job, and what's left of the job without it.
+table Part | text: Str   | stretches_left: Int | keeps_best: Bool {
+  across   | "12"        | 1                   | true
+  down     | "16"        | 1                   | true
+  layer    | "true"      | 1                   | true
+  stop     | second_stop | 1                   | true
+  stops    | both_stops  | 0                   | true
+  price    | "900"       | 2                   | false
+  best     | best_score  | 2                   | false
+  job      | whole_job   | 0                   | false
+}
+
+test "whichever part of a save is spoiled, all the rest is kept" {
+  set_time_limit(120s)
+  part = each(Part.all)
+  spoiled = whole_job.replace(part.text, each("-1", "2.5", "1e99", "null", `"x"`, "[]", `{}`))
+  tab = open_tab("/?words=M")
+  tab.store(:local, "jobs", `{"by_title":{"“M”":` + spoiled + `,"“MM”":` + whole_job + `}}`)
+  tab.reload()
+  (front, rear) = layers(tab)
+  expect front + rear == part.stretches_left and tab.is_visible("Your best") == part.keeps_best
+
+  tab.click("Hint")
+  other = open_tab("/?words=MM")
+  expect layers(other) == (1, 1) and other.is_visible("$9.00")
+}
+
 test "a saved score with impossible stars is ignored and replaced, and other signs keep theirs" {
   tab = open_tab("/?sign=heart")
   heart = `"Heart":{"best":{"price":1,"stars":` + each("-2", "0", "4", "99") + `}}`
