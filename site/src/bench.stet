@@ -17,7 +17,7 @@ live asked_for = sign.from_address(router.query("sign") else "", router.query("w
 // This trails the address, so that it changes at the same moment as the tube.
 pub var chosen = @asked_for
 
-live jobs = storage.slot("jobs", Jobs {}, on.outside_change: load())
+live jobs = storage.slot("jobs", Jobs {}, from_text: saved.read_jobs, on.outside_change: load())
 live job = @jobs.value.by_title.get(@chosen.title) else Job {}
 
 // The master's own tube for this design, and its price.

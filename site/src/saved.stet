@@ -10,8 +10,7 @@ pub Stop is Json
 
 pub data Score { price: Size, stars: Rating }
 
-// A score as it's saved, which may have been edited, so read it through `Job.score`. If its stars
-// were a Rating, one bad number would make every sign's job unreadable.
+// A score as it's saved, which may have been edited, so read it through `Job.score`.
 pub data Best { price: Size, stars: Int }
 pub Best is Json
 
@@ -21,6 +20,30 @@ pub Job is Json
 // Jobs are found by their sign's title.
 pub data Jobs { by_title: Map<Text, Job> = Map() }
 pub Jobs is Json
+
+// Reads as much of a save as it can, so that one bad value doesn't lose every sign's job.
+pub fn read_jobs(text: Str) -> Jobs? {
+  if json.try_decode<Jobs>(text) is some(whole) { return whole }
+
+  document = json.parse(text) catch _ { return none }
+  var jobs = Jobs {}
+  for entry in try document.at("by_title").as_object() {
+    jobs.by_title[entry.name] = salvage(entry.value)
+  }
+
+  jobs
+}
+
+// Keeps the stops before the first that can't be read, and the score if that can be.
+fn salvage(saved: json.Node) -> Job {
+  var job = Job { best: saved.at("best").decode<Best?>() catch _ { none } }
+  for item in saved.at("stops").as_list() else json.no_items {
+    stop = item.decode<Stop>() catch _ { break }
+    job.stops.push(stop)
+  }
+
+  job
+}
 
 pub fn stops(tube: Tube) -> List<Stop> {
   tube.stretches.map(it => Stop { x: it.line.to.x, y: it.line.to.y, is_lit: it.layer == :front })
