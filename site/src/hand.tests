@@ -67,6 +67,16 @@ test "a finger traces, but an interrupted touch or a pinch makes no move" {
   expect layers(tab) == (2, 0)
 }
 
+test "a third finger makes no move" {
+  tab = open_tab("/")
+  for finger in 1..=3 {
+    tab.finger_down(css("#board"), 58.0, 5.0 * F64(finger), finger: finger)
+  }
+
+  for finger in [3, 2, 1] { tab.finger_up(finger: finger) }
+  expect layers(tab) == (0, 0)
+}
+
 test "the keyboard alone can light a stroke, and bend on bare paper" {
   tab = open_tab("/")
   tab.press_in(css("#board"), "up")
