@@ -1,3 +1,4 @@
+import random
 import test_tabs { BrowserTab, css, open_tab }
 import ./playing { click_along, drawn, layers, nearly_a_flamingo, point_along }
 
@@ -75,6 +76,34 @@ test "a third finger makes no move" {
 
   for finger in [3, 2, 1] { tab.finger_up(finger: finger) }
   expect layers(tab) == (0, 0)
+}
+
+test "however fingers come and go, a tap makes a move just if it had the board to itself" {
+  set_time_limit(120s)
+  tab = open_tab("/")
+  var rng = random.new(each(0..3)), down = Set<Int>(), touches = 0
+  for _ in 0..50 {
+    finger = 1 + rng.below(3)
+    if down.has(finger) {
+      tab.finger_up(finger: finger)
+      down.swap_remove(finger)
+    } else {
+      tab.finger_down(css("#board"), 58.0, 5.0 * F64(finger), finger: finger)
+      touches = if down.is_empty() { 1 } else { touches + 1 }
+      down.add(finger)
+    }
+
+    has_tapped = down.is_empty() and touches == 1
+    expect layers(tab) == (0, if has_tapped { 1 } else { 0 })
+    if has_tapped { tab.press("ctrl+z") }
+  }
+
+  // Not even an interrupted touch leaves the board deaf.
+  tab.finger_down(css("#board"), 10.0, 50.0, finger: 4)
+  tab.cancel_touch()
+  tab.finger_down(css("#board"), 10.0, 14.0)
+  tab.finger_up()
+  expect layers(tab) == (1, 0)
 }
 
 test "the keyboard alone can light a stroke, and bend on bare paper" {
