@@ -11,7 +11,7 @@ import ./tube { Tube }
 
 pub view Board() {
   // The board goes away in the middle of a drag that finishes the sign, and never hears its end.
-  task forget_last_press { hand.let_go() }
+  task forget_last_press { hand.forget_pointers() }
 
   tube = bench.work
   design = tube.design
@@ -27,7 +27,7 @@ pub view Board() {
     on.pointermove={hand.move(event.id, on_paper(design, event))}
     on.pointerup={hand.release(event.id, is_on_board: is_inside(event))}
     on.pointercancel={hand.let_go()}
-    on.pointerleave={hand.leave()}
+    on.pointerleave={hand.leave(event.id)}
   >
     <Sheet tube={tube}/>
     if hand.target is some(target) and target != tube.tip() {

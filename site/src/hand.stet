@@ -19,9 +19,14 @@ data Press { pointer: Int, at: Spot, stage: Stage = :clicking }
 pub var target: Point? = none
 var held: Press? = none
 
+// This includes the pointers whose presses have been dropped.
+var pointers_down = Set<Int>()
+
 pub fn press(pointer: Int, at: Spot) {
-  // A second finger is more likely a pinch or a palm than a move.
-  if @held is some(first) and first.pointer != pointer { return let_go() }
+  @pointers_down.add(pointer)
+
+  // Several fingers are more likely a pinch or a palm than a move.
+  if @pointers_down.size > 1 { return let_go() }
   @held = Press { pointer, at }
   @target = moves.aim(bench.work, at)
 }
@@ -39,12 +44,22 @@ pub fn move(pointer: Int, to: Spot) {
 }
 
 pub fn release(pointer: Int, is_on_board: Bool) {
+  @pointers_down.swap_remove(pointer)
   if @held?.pointer != pointer { return }
   if is_on_board and @target is some(target) { bench.go_to(target) }
   let_go()
 }
 
-pub fn leave() { @target = none }
+// An interrupted touch ends here too.
+pub fn leave(pointer: Int) {
+  @pointers_down.swap_remove(pointer)
+  @target = none
+}
+
+pub fn forget_pointers() {
+  @pointers_down.clear()
+  let_go()
+}
 
 // Drops the press, if there is one, without making its move.
 pub fn let_go() {

@@ -106,6 +106,18 @@ test "however fingers come and go, a tap makes a move just if it had the board t
   expect layers(tab) == (1, 0)
 }
 
+test "a finger that finishes the sign isn't still counted as down after Undo" {
+  tab = open_tab("/?words=V")
+  click_along(tab, "12,22")
+  tab.finger_down(css("#board"), 12.0, 22.0)
+  tab.finger_move(css("#board"), 17.0, 8.0)
+  expect tab.count(css("#neon")) == 1
+  tab.finger_up()
+  tab.click("Undo")
+  click_along(tab, "18,6")
+  expect tab.count(css("#neon")) == 1
+}
+
 test "the keyboard alone can light a stroke, and bend on bare paper" {
   tab = open_tab("/")
   tab.press_in(css("#board"), "up")
