@@ -130,6 +130,14 @@ test "on a phone, a long word slides so that its far end can be reached" {
   expect not tab.overflows_horizontally(css("html"))
 }
 
+test "on a small phone that's on its side, the foot of a long sign can be clicked" {
+  tab = open_tab("/?words=LLLLLLLL+LLLLLLLL")
+  tab.resize(568, 320)
+  tab.focus("Slide the pattern")
+  click_along(tab, "30,44")
+  expect drawn(tab, ".tip") == "30,44" and tab.value("Slide the pattern") == "0"
+}
+
 test "the bend that's marked may be an earlier one, far from the tip" {
   tab = open_tab("/")
   click_along(tab, "5,40 15,50 6,42")
