@@ -138,6 +138,21 @@ test "on a small phone that's on its side, the foot of a long sign can be clicke
   expect drawn(tab, ".tip") == "30,44" and tab.value("Slide the pattern") == "0"
 }
 
+test "in a window of any shape, the board has room, and no control lies over it" {
+  set_time_limit(120s)
+  tab = open_tab(each("/", "/?words=WWWWWWWW+WWWWWWWW"))
+  for width in [320, 390, 568, 667, 1024, 1280] {
+    for height in [320, 480, 800] {
+      tab.resize(width, height)
+      board = tab.bounding_box(css("#board"))
+      expect board.height >= 200.0
+      for control in tab.bounding_boxes(css("a, button, input")) {
+        expect not control.overlaps(board)
+      }
+    }
+  }
+}
+
 test "the bend that's marked may be an earlier one, far from the tip" {
   tab = open_tab("/")
   click_along(tab, "5,40 15,50 6,42")
