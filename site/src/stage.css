@@ -1,12 +1,16 @@
 .stage {
   position: relative;
+  display: flex;
+  flex-direction: column;
   flex: 1;
   min-height: 20rem;
   overflow: clip;
   border-radius: 14px;
 }
 
-.slider-frame, .slider-frame > :global(svg), .stage > :global(svg) {
+.slider-frame { position: relative; flex: 1; border-radius: inherit; }
+
+.slider-frame > :global(svg), .stage > :global(svg) {
   position: absolute;
   inset: 0;
   width: 100%;
@@ -22,7 +26,7 @@
   .stage { flex: none; min-height: 16rem; height: min(104vw, 100svh - 7.5rem); }
 }
 
-input { position: absolute; bottom: 0.6rem; left: 15%; width: 70%; }
+input { align-self: center; width: 70%; }
 
 @media (min-width: 36rem) {
   .slider-frame { max-width: 100%; }
