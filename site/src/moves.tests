@@ -70,6 +70,11 @@ test "a click snaps to a corner, then to an unlit stroke's end, and then to the 
   expect aim(tube, Spot { x: -8.0, y: 900.0 }) == point(1, 39)
 }
 
+test "a click on the right of the palm's trunk doesn't light the left" {
+  tube = reach(Tube(Picture.island.design()), point(32, 19))
+  expect aim(tube, Spot { x: 31.75, y: 21.75 }) == point(31, 30)
+}
+
 test "a drag lights a stroke only near its far end, and never a second time" {
   tube = traced("20,20")
   expect dragged_to(tube, Spot { x: 21.0, y: 25.0 }) is none
