@@ -1,7 +1,8 @@
 import ./design { draw }
 import ./geometry { point }
+import ./lettering
 import ./pictures { Picture }
-import ./samples { plus_sign, traced }
+import ./samples { alphabet, plus_sign, traced }
 import ./tube { Refusal }
 
 test "a move lights the unlit strokes that it follows, and a jump or a repeat goes behind" {
@@ -73,6 +74,19 @@ test "a click snaps to a corner, then to an unlit stroke's end, and then to the 
 test "a click on the right of the palm's trunk doesn't light the left" {
   tube = reach(Tube(Picture.island.design()), point(32, 19))
   expect aim(tube, Spot { x: 31.75, y: 21.75 }) == point(31, 30)
+}
+
+test "between the corners, a click on any stroke from the tip means that stroke" {
+  letters = alphabet.bytes.map(it => lettering.write("{Char(it)}"))
+  for design in Picture.all.map(it => it.design()) + letters {
+    for stroke in design.corners().flat_map(corner => strokes_from(design, corner)) {
+      tube = Tube(Design { ..design, start: stroke.from })
+      for step in 0..=50 {
+        pointer = Spot(stroke.from).toward(Spot(stroke.to), F64(step) / 50.0)
+        expect aim(tube, pointer) == (corner_near(design, pointer) else stroke.to)
+      }
+    }
+  }
 }
 
 test "a drag lights a stroke only near its far end, and never a second time" {
