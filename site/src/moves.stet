@@ -208,7 +208,7 @@ pub fn aim(tube: Tube, pointer: Spot) -> Point {
   design = tube.design
   if corner_near(design, pointer) is some(corner) { return corner }
 
-  for stroke in design.strokes.map(it => it.line) {
+  for stroke in design.strokes.map(it => it.line).sorted_by(it => pointer.distance_to_line(it)) {
     if pointer.distance_to_line(stroke) > stroke_snap or tube.is_lit(stroke) { continue }
     ends = [stroke.from, stroke.to].filter(end => end != tube.tip())
     if ends.min_by(end => pointer.distance(Spot(end))) is some(end) { return end }
