@@ -16,6 +16,13 @@ test "each sign's tube is kept through a reload and a visit to another, and can 
   expect layers(tab) == (2, 0)
 }
 
+test "the key for Redo, with nothing to redo, leaves Go behind on" {
+  tab = open_tab("/?words=M")
+  tab.click("Go behind")
+  tab.press("ctrl+shift+z")
+  expect tab.attribute("Go behind", "aria-pressed") == "true"
+}
+
 test "Undo and Redo are saved too" {
   tab = open_tab("/?words=M")
   for _ in 0..3 { tab.click("Hint") }
