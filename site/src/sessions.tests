@@ -59,15 +59,17 @@ fn Model.play(edit self, tab: BrowserTab, step: Step, edit rng: random.Rng) {
     :wander => @move(tab, design.on_sheet(rng.below(design.width), rng.below(design.height)))
     :go_behind => {
       tab.press("b")
-      @goes_behind = not @goes_behind
+      if not @tube.is_finished() { @goes_behind = not @goes_behind }
     }
-    :back => if @past.pop() is some(earlier) {
+    :back => {
       tab.press("ctrl+z")
+      earlier = @past.pop() else return
       @future.push(@tube)
       @take_up(earlier)
     }
-    :forward => if @future.pop() is some(later) {
+    :forward => {
       tab.press("ctrl+shift+z")
+      later = @future.pop() else return
       @past.push(@tube)
       @take_up(later)
     }
