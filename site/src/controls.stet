@@ -13,8 +13,18 @@ pub const commands: List<Command<Order>> = [
   Command { id: Order.hint, label: "Hint", keys: "h" },
 ]
 
+// A key works just when its button does.
+fn is_available(order: Order) -> Bool {
+  if show.is_watching { return false }
+  match order {
+    :undo => bench.history.can_undo()
+    :redo => bench.history.can_redo()
+    :behind | :hint => not bench.work.is_finished()
+  }
+}
+
 pub fn obey(order: Order) {
-  if show.is_watching { return }
+  if not is_available(order) { return }
   match order {
     :undo => bench.step_back()
     :redo => bench.step_forward()
@@ -38,23 +48,23 @@ pub view Controls() {
 }
 
 view Tools() {
-  <button disabled={not bench.history.can_undo()} on.click={bench.step_back()}>
+  <button disabled={not is_available(:undo)} on.click={bench.step_back()}>
     <Icon name={icons.undo_2}/>"Undo"
   </button>
-  <button disabled={not bench.history.can_redo()} on.click={bench.step_forward()}>
+  <button disabled={not is_available(:redo)} on.click={bench.step_forward()}>
     <Icon name={icons.redo_2}/>"Redo"
   </button>
   <button
     aria-pressed={bench.stays_behind}
     data-tip="Black out the next move, even along an unlit stroke"
-    disabled={bench.work.is_finished()}
+    disabled={not is_available(:behind)}
     on.click={bench.toggle_behind()}
   >
     <Icon name={icons.layers_2}/>"Go behind"
   </button>
   <button
     data-tip="Have the master bend your next stretch"
-    disabled={bench.work.is_finished()}
+    disabled={not is_available(:hint)}
     on.click={bench.take_hint()}
   >
     <Icon name={icons.lightbulb}/>"Hint"
