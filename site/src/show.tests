@@ -1,5 +1,5 @@
 import test_tabs { css, open_tab, wait }
-import ./playing { advice_text, click_along, drawn, layers }
+import ./playing { advice_text, click_along, drawn, layers, move_by }
 
 with test_tabs
 
@@ -30,6 +30,20 @@ test "a hint says so when the master finds no way on" {
   expect advice_text(tab).starts_with("The master can't find a way") and layers(tab) == (0, 9)
   tab.click("Undo")
   expect advice_text(tab).starts_with("Nothing more can be lit")
+}
+
+// A search for each press would take this far past its time limit.
+test "asking a stumped master again and again doesn't hang the page" {
+  set_time_limit(120s)
+  tab = open_tab("/?words=HH888888+88888888")
+
+  // This jump runs under the first H's right foot, so the tube can never change layer there.
+  move_by(tab, 14, 0)
+  for _ in 0..100 { tab.press("h") }
+  expect advice_text(tab).starts_with("The master can't find a way") and layers(tab) == (0, 1)
+  tab.press("ctrl+z")
+  tab.press("h")
+  expect layers(tab) != (0, 0)
 }
 
 test "watching the master, to the end or not, leaves the player's tube alone" {
