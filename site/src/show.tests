@@ -39,7 +39,20 @@ test "asking a stumped master again and again doesn't hang the page" {
 
   // This jump runs under the first H's right foot, so the tube can never change layer there.
   move_by(tab, 14, 0)
-  for _ in 0..100 { tab.press("h") }
+  other = open_tab("/?words=N")
+  for _ in 0..60 {
+    // None of these changes the tube, so none is a reason to search again.
+    tab.press("b")
+    tab.press("ctrl+shift+z")
+    move_by(tab, 0, 1)
+    tab.click("Show me")
+    tab.click("Back to my tube")
+    other.press("h")
+    other.press("ctrl+z")
+
+    tab.press("h")
+  }
+
   expect advice_text(tab).starts_with("The master can't find a way") and layers(tab) == (0, 1)
   tab.press("ctrl+z")
   tab.press("h")
