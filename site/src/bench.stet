@@ -85,8 +85,11 @@ pub fn go_to(target: Point) {
 // Has the master bend one more stretch of the player's tube.
 pub fn take_hint() {
   if @work.is_finished() { return }
+  @refused = none
+
+  // A search can take seconds, and one that has failed would fail again until the tube changes.
+  if @is_master_stumped { return }
   hint = hint_for(@work, [@model, @hinted_route]) else {
-    @refused = none
     @is_master_stumped = true
     return
   }
