@@ -77,3 +77,14 @@ test "watching the master, to the end or not, leaves the player's tube alone" {
   wait(10s)
   expect tab.screen() == before
 }
+
+test "on HI, a jump to the I's left foot is one move, and hints can finish the sign from there" {
+  tab = open_tab("/?words=HI")
+  click_along(tab, "20,22")
+  expect tab.texts(css("#bill dd"))[..3] == ["$14.00", "$0.00", "$14.00"]
+  tab.click("Undo")
+  expect layers(tab) == (0, 0)
+  tab.click("Redo")
+  for _ in 0..30 { tab.press("h") }
+  expect tab.is_visible("It's lit!")
+}
