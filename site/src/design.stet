@@ -38,6 +38,12 @@ pub fn Design.has_corner(self, spot: Point) -> Bool {
   @strokes.any(stroke => stroke.line.ends_at(spot))
 }
 
+pub spec fn Design.has_no_corner_along(self, way: Line) -> Bool {
+  every stroke in @strokes {
+    not way.passes_through(stroke.line.from) and not way.passes_through(stroke.line.to)
+  }
+}
+
 pub fn Design.corners(self) -> List<Point> {
   var corners = List<Point>()
   for stroke in @strokes {

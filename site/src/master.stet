@@ -20,6 +20,7 @@ data End { at: Point, arriving: Stretch? }
 // Finishes the tube as cheaply as the search can manage, which may not be the cheapest possible.
 pub fn finish(tube: Tube) -> Tube? {
   claim if result is some(finished) { finished.is_finished() and finished.continues(tube) }
+  claim if result is some(finished) { finished.buries_no_corner(tube) }
 
   ends = loose_ends(tube)
   var tour = Tour(ends.map(a => ends.map(b => link_cost(a, b))))

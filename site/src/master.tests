@@ -22,6 +22,16 @@ test "every letter can be finished, alone, doubled and above itself" {
   expect bill_for("{letter}{letter} {letter}") is not none
 }
 
+test "after any first click on a corner that isn't refused, the sign can be finished" {
+  set_time_limit(120s)
+  words = ["HI", "HOTEL", "BAR", "EAT"].map(it => lettering.write(it))
+  design = (words + Picture.all.map(it => it.design()))[each(0..8)]
+  for corner in design.corners() {
+    start = moves.reach(Tube(design), corner) catch _ { continue }
+    expect finish(start) is not none
+  }
+}
+
 test "a hop that's too short gets a detour" {
   tube = traced("20,20 20,10 ~30,20 20,20 20,30 ~32,30 32,20")
   finished = finish(tube) else panic("no way was found")

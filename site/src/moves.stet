@@ -20,6 +20,8 @@ pub fn reach(take tube: Tube, target: Point, stays_behind: Bool = false) -> Tube
       or (not stays_behind and lights_straight_on(old tube, result, target))
   }
 
+  claim if succeeds { result.buries_no_corner(old tube) }
+
   // A move never puts out a stroke.
   claim if succeeds {
     every stroke in old tube.design.strokes {

@@ -1,3 +1,4 @@
+import random
 import ./design { draw }
 import ./geometry { point }
 import ./lettering
@@ -22,6 +23,56 @@ test "going a little further in a straight line isn't a bend, but turning is" {
 test "a jump that goes straight on through a corner keeps its join there, if there's room" {
   expect reach(traced("~20,20"), point(25, 20)) == traced("~20,20 ~25,20")
   expect reach(traced("~15,20"), point(25, 20)) == traced("~25,20")
+}
+
+// The corners that lie under the way to `target`, nearest first.
+fn corners_under(tube: Tube, target: Point) -> List<Point> {
+  under = tube.design.corners().filter(it => line(tube.tip(), target).passes_through(it))
+  under.sorted_by(it => distance_squared(tube.tip(), it))
+}
+
+type Outcome = made(Tube) | refused(Refusal)
+
+fn go_behind(take tube: Tube, stops: [Point]) -> Outcome {
+  for stop in stops {
+    tube = reach(tube, stop, stays_behind: true) catch reason { return :refused(reason) }
+  }
+
+  :made(tube)
+}
+
+test "all through random play, a jump does what stopping at each corner under it would" {
+  set_time_limit(120s)
+  words = ["HI", "HOTEL", "EAT 41"].map(it => lettering.write(it))
+  design = (words + Picture.all.map(it => it.design()))[each(0..7)]
+  var tube = Tube(design), rng = random.new(each(0..4)), joins = 0
+  for _ in 0..25 {
+    // These are the corners, and the spots as far again beyond them.
+    tip = tube.tip()
+    beyond = design.corners().map(it => design.on_sheet(2 * it.x - tip.x, 2 * it.y - tip.y))
+    for target in design.corners() + beyond {
+      under = corners_under(tube, target)
+      at_once = go_behind(tube, [target])
+      if at_once is :made(_) { joins += under.size }
+
+      // A crowded bend on bare paper is marked first, whatever else is wrong.
+      if at_once is :refused(:too_close(bend, _))
+          and bend == target
+          and not design.has_corner(bend) {
+        if go_behind(tube, under) is :refused(_) { continue }
+      }
+
+      expect at_once == go_behind(tube, under + [target])
+    }
+
+    // Going halfway to a corner leaves a jump that can be lengthened.
+    corner = rng.choice(design.corners()) else design.end
+    halfway = point((tip.x + corner.x) / 2, (tip.y + corner.y) / 2)
+    next = [corner, halfway, rng.choice(next_corners(tube)) else corner][rng.below(3)]
+    tube = reach(tube, next) catch _ { continue }
+  }
+
+  expect joins > 0
 }
 
 fn blocks_long(way: Line) -> Int {
