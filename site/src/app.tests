@@ -43,6 +43,21 @@ test "a bend that's too close is refused, and both bends are marked until the ne
   expect layers(tab) == (1, 3) and tab.count(css(".fault")) == 0
 }
 
+test "the tube can change layer at a join, which isn't charged as a bend" {
+  tab = open_tab("/?words=HI")
+  click_along(tab, "20,22 23,22 23,6 16,22 16,14")
+  expect tab.texts(css("#lit")) == ["3 of 10 strokes lit"] and layers(tab) == (3, 3)
+  expect tab.texts(css("#bill dd"))[..3] == ["$31.50", "$8.00", "$39.50"]
+}
+
+test "a jump whose last piece is too short is refused whole, with that piece's marks" {
+  tab = open_tab("/")
+  click_along(tab, "42,40 53,29")
+  expect advice_text(tab).starts_with("Too tight: the two marked bends would be 2.8 cm apart")
+  expect drawn(tab, ".other-bend") == "51,31" and drawn(tab, ".new-bend") == "53,29"
+  expect drawn(tab, ".tip") == "42,40" and layers(tab) == (0, 1)
+}
+
 test "a jump across another is refused, and the glass in the way is marked" {
   tab = open_tab("/")
   click_along(tab, "31,17 32,10 25,25")
@@ -94,9 +109,10 @@ test "the sign lights up at electrode B, and is scored against the master's" {
   click_along(tab, nearly_a_flamingo)
   expect tab.count(css("#neon")) == 0
   click_along(tab, "56,69")
-  expect tab.count(css("#neon .gas path")) == 44 and tab.count(css("#neon .blacked-out")) == 7
+  expect tab.count(css("#neon .gas path")) == 44 and tab.count(css("#neon .blacked-out")) == 8
 
-  // The jumps are 13.6, 6.3, 29.1, 7.1, 12.2, 21.4 and 20 cm, and all 50 joints are bends.
+  // The jumps are 13.6, 6.3, 29.1, 7.1, 12.2, 21.4 and 20 cm. The last has a join at 26,69,
+  // and the other 50 joints are bends.
   expect tab.texts(css("#bill dd")) == ["$109.70", "$100.00", "$209.70", "$191.70", "$209.70"]
   expect tab.is_visible("That's $18.00 over the master's price.")
   expect tab.attribute(css(".award"), "aria-label") == "2 of 3 stars"

@@ -38,6 +38,16 @@ pub fn Design.has_corner(self, spot: Point) -> Bool {
   @strokes.any(stroke => stroke.line.ends_at(spot))
 }
 
+// Finds a corner that `way` runs through, other than at its ends.
+pub fn Design.corner_along(self, way: Line) -> Point? {
+  for stroke in @strokes {
+    if way.passes_through(stroke.line.from) { return stroke.line.from }
+    if way.passes_through(stroke.line.to) { return stroke.line.to }
+  }
+
+  none
+}
+
 pub spec fn Design.has_no_corner_along(self, way: Line) -> Bool {
   every stroke in @strokes {
     not way.passes_through(stroke.line.from) and not way.passes_through(stroke.line.to)

@@ -3,6 +3,7 @@
 // player's.
 import ./bill { Bill, cents_per_bend }
 import ./geometry { Point, line }
+import ./jumps { jump }
 import ./tour { Tour }
 import ./tube { Stretch, Tube, are_close, bend_gap }
 
@@ -53,19 +54,19 @@ fn loose_ends(tube: Tube) -> List<End> {
 
 // What a link adds to the bill, if nothing is in its way.
 fn link_cost(a: End, b: End) -> Int {
-  jump = line(a.at, b.at)
+  link = line(a.at, b.at)
   var glass = List<Stretch>()
   if a.arriving is some(stretch) { glass.push(stretch) }
-  if a.at != b.at { glass.push(Stretch { line: jump, layer: :rear }) }
+  if a.at != b.at { glass.push(Stretch { line: link, layer: :rear }) }
   if b.arriving is some(stretch) { glass.push(stretch.reversed()) }
 
   detour = if a.at != b.at and are_close(a.at, b.at) { 3 * cents_per_bend } else { 0 }
-  Bill { waste: jump.millimeters(), bends: Bill(glass).bends }.total() + detour
+  Bill { waste: link.millimeters(), bends: Bill(glass).bends }.total() + detour
 }
 
 // Bends the tour's order in glass, and tells the tour which links gave trouble.
 fn bend(take tube: Tube, ends: [End], edit tour: Tour) -> Tube? {
-  claim if result is some(bent) { bent.continues(old tube) }
+  claim if result is some(bent) { bent.continues(old tube) and bent.buries_no_corner(old tube) }
 
   stops = tour.order.map(end => ends[end].at)
   for at in 0..stops.size by 2 {
@@ -85,27 +86,19 @@ type Way = direct | detour
 
 // Takes the tube to `target` on the rear layer, with one bend on the way if it needs that.
 fn travel(edit tube: Tube, target: Point) -> Way {
-  claim tube.continues(old tube)
+  claim tube.continues(old tube) and tube.buries_no_corner(old tube)
 
   if tube.tip() == target { return :direct }
-  refusal = tube.refusal(target, :rear) else {
-    tube.extend(target, :rear)
-    return :direct
-  }
-
-  for via in waypoints(tube, target) {
-    invariant tube.continues(old tube)
-
-    tube.extend(via, :rear) catch _ { continue }
-    tube.extend(target, :rear) catch _ {
-      tube.retract()
-      continue
+  tube = jump(copy tube, target) catch refusal {
+    for via in waypoints(tube, target) {
+      tube = jump(jump(copy tube, via), target) catch _ { continue }
+      return :detour
     }
 
-    return :detour
+    fail refusal
   }
 
-  fail refusal
+  :direct
 }
 
 // The places where a detour might bend, shortest first: at a corner, or just clear of the rear

@@ -1,9 +1,10 @@
 // What a click, a drag or an arrow key means. Whether it's allowed is for the tube to say.
 import ./design { Design }
 import ./geometry { Line, Point, distance_squared, largest_coordinate, line }
+import ./jumps { adds_a_jump, is_on_the_way, is_taken, jump }
 import ./spot { Spot }
 import ./touching { stays_on_the_way }
-import ./tube { Layer, Tube, are_close, joint }
+import ./tube { Layer, Refusal, Tube, are_close, joint }
 
 // How near the pointer has to be, in centimeters.
 const corner_snap = 2.2
@@ -15,8 +16,7 @@ const drag_slack = 2.8
 pub fn reach(take tube: Tube, target: Point, stays_behind: Bool = false) -> Tube {
   claim if succeeds { result.tip() == target and result.design == old tube.design }
   claim if succeeds {
-    adds_a_jump(old tube, result)
-      or lengthens_a_jump(old tube, result)
+    adds_a_jump(jump_origin(old tube, target), result, target)
       or (not stays_behind and lights_straight_on(old tube, result, target))
   }
 
@@ -31,7 +31,7 @@ pub fn reach(take tube: Tube, target: Point, stays_behind: Bool = false) -> Tube
 
   // The two bends that get marked are one that the move needs, and one that's too near it.
   claim if fails :too_close(bend, other) {
-    is_on_the_way(old tube.tip(), bend, target)
+    is_on_the_way(jump_origin(old tube, target).tip(), bend, target)
       and is_taken(old tube, other)
       and are_close(bend, other)
   }
@@ -63,29 +63,31 @@ pub fn reach(take tube: Tube, target: Point, stays_behind: Bool = false) -> Tube
     }
   } else {
     if only_lengthens(tube, target) { tube.retract() }
-    tube.extend(target, :rear)
+    return jump(tube, target) catch reason { fail first_to_show(tube, target, reason) }
   }
 
   tube
 }
 
-spec fn adds_a_jump(before: Tube, after: Tube) -> Bool {
-  count = before.stretches.size
-  after.continues(before)
-    and after.stretches.size == count + 1
-    and after.stretches[count].layer == :rear
+// If several pieces of a jump would be refused, a crowded bend on bare paper is the one to mark.
+fn first_to_show(tube: Tube, target: Point, reason: Refusal) -> Refusal {
+  if tube.design.has_corner(target) { return reason }
+  if reason is :too_close(bend, _) and bend == target { return reason }
+  if tube.refusal(target, :rear) is some(:too_close(bend, other)) { return :too_close(bend, other) }
+  reason
 }
 
-// Only the last stretch changes. It's black, and still goes everywhere that it went.
-spec fn lengthens_a_jump(before: Tube, after: Tube) -> Bool {
-  last = before.stretches.size - 1
-  if last < 0 or after.stretches.size != before.stretches.size { return false }
-  (shorter, longer) = (before.stretches[last], after.stretches[last])
-  after.stretches[..last] == before.stretches[..last]
-    and shorter.layer == :rear
-    and longer.layer == :rear
-    and longer.line.from == shorter.line.from
-    and longer.line.passes_through(shorter.line.to)
+// The tube that a jump goes on from. One that lengthens the last stretch takes its place.
+spec fn jump_origin(tube: Tube, target: Point) -> Tube {
+  lengthens = goes_straight_on(tube, target) and not tube.design.has_corner(tube.tip())
+  if lengthens { tube.cut_to(tube.stretches.size - 1) } else { tube }
+}
+
+// Whether the last stretch is black, and points at `spot`.
+spec fn goes_straight_on(tube: Tube, spot: Point) -> Bool {
+  tube.stretches.last() is some(last)
+    and last.layer == :rear
+    and line(last.line.from, spot).passes_through(tube.tip())
 }
 
 // All the new glass glows, and lies on the straight way to `target`.
@@ -94,17 +96,6 @@ spec fn lights_straight_on(before: Tube, after: Tube, target: Point) -> Bool {
     after.stretches[i].layer == :front
       and is_on_the_way(before.tip(), after.stretches[i].line.to, target)
   }
-}
-
-spec fn is_on_the_way(from: Point, spot: Point, target: Point) -> Bool {
-  spot == target or line(from, target).passes_through(spot)
-}
-
-// Whether a stretch ends at `spot`, or one will have to.
-spec fn is_taken(tube: Tube, spot: Point) -> Bool {
-  spot == tube.design.start
-    or tube.design.has_corner(spot)
-    or tube.stretches.any(it => it.line.to == spot)
 }
 
 // Whether `spot` is bare paper, and near a corner, an earlier bend, or a tip that would become one.
@@ -118,10 +109,8 @@ spec fn has_no_room(tube: Tube, spot: Point) -> Bool {
     are_close(tube.stretches[i].line.to, spot)
   }
 
-  goes_straight_on = tube.stretches.last() is some(last)
-    and last.layer == :rear
-    and line(last.line.from, spot).passes_through(tube.tip())
-  is_near_a_corner or is_near_a_bend or (are_close(tube.tip(), spot) and not goes_straight_on)
+  is_near_the_tip = are_close(tube.tip(), spot) and not goes_straight_on(tube, spot)
+  is_near_a_corner or is_near_a_bend or is_near_the_tip
 }
 
 // The layer that a move would take, or none if it would be refused.
@@ -183,13 +172,13 @@ proof fn comes_nearer(at: Point, next: Point, target: Point) {
   claim 0 <= distance_squared(next, target) < distance_squared(at, target)
 }
 
-// Going straight on at the rear makes no bend, so the old tip mustn't be counted as one. A join is
-// kept at a corner if there's room, since other glass may touch it there.
+// Going straight on at the rear makes no bend, so the old tip mustn't be counted as one. A join at
+// a corner is always kept.
 fn only_lengthens(tube: Tube, target: Point) -> Bool {
   last = tube.stretches.last() else return false
   last.layer == :rear
     and joint(last, tube.stretch_to(target, :rear)).is_straight()
-    and (are_close(tube.tip(), target) or not tube.design.has_corner(tube.tip()))
+    and not tube.design.has_corner(tube.tip())
 }
 
 // The strokes that meet at `corner`, each turned to lead away from it.

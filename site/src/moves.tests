@@ -4,25 +4,42 @@ import ./geometry { point }
 import ./lettering
 import ./pictures { Picture }
 import ./samples { alphabet, plus_sign, traced }
-import ./tube { Refusal }
 
 test "a move lights the unlit strokes that it follows, and a jump or a repeat goes behind" {
   expect reach(plus_sign(), point(30, 20)) == traced("20,20 30,20")
   expect reach(plus_sign(), point(20, 10)) == traced("~20,10")
-  expect reach(plus_sign(), point(25, 20)) == traced("~25,20")
+  expect reach(plus_sign(), point(25, 20)) == traced("~20,20 ~25,20")
   expect reach(traced("20,20"), point(10, 20)) == traced("20,20 ~10,20")
   expect reach(plus_sign(), point(20, 20), stays_behind: true) == traced("~20,20")
 }
 
 test "going a little further in a straight line isn't a bend, but turning is" {
   expect reach(traced("~10,10"), point(10, 9)) == traced("~10,9")
-  expect reach(traced("~30,20"), point(32, 20)) == traced("~32,20")
   expect reach(traced("~10,10"), point(11, 9)) fails Refusal.too_close(_, _)
 }
 
-test "a jump that goes straight on through a corner keeps its join there, if there's room" {
+test "lengthening a jump adds a join at each corner, and never removes one" {
   expect reach(traced("~20,20"), point(25, 20)) == traced("~20,20 ~25,20")
-  expect reach(traced("~15,20"), point(25, 20)) == traced("~25,20")
+  expect reach(traced("~15,20"), point(25, 20)) == traced("~20,20 ~25,20")
+  expect reach(traced("~20,20 ~25,20"), point(26, 20)) == traced("~20,20 ~26,20")
+  expect reach(traced("~30,20"), point(32, 20)) fails Refusal.too_close(_, _)
+
+  // An older save may have a jump with no joins.
+  expect reach(traced("~25,20"), point(26, 20)) == traced("~20,20 ~26,20")
+}
+
+test "on HI, a jump to the I's left foot is the same tube with a stop on bare paper or without" {
+  fresh = Tube(lettering.write("HI"))
+  at_once = reach(fresh, point(20, 22))
+  expect at_once.stretches.map(it => it.line.to) == [point(16, 22), point(20, 22)]
+  expect reach(reach(fresh, point(11, 22)), point(20, 22)) == at_once
+}
+
+test "a jump under two corners that are 2 cm apart blames them, unless its own end is crowded" {
+  corners = Refusal.too_close(point(32, 20), point(30, 20))
+  expect reach(plus_sign(), point(35, 20)) fails reason and reason == corners
+  own_end = Refusal.too_close(point(34, 20), point(32, 20))
+  expect reach(plus_sign(), point(34, 20)) fails reason and reason == own_end
 }
 
 // The corners that lie under the way to `target`, nearest first.
@@ -103,7 +120,8 @@ test "between any two corners, a move glows just when unlit strokes cover the wa
 
 test "a move goes behind all the way if only a later stroke on it is lit" {
   tube = traced("20,20 ~30,20")
-  expect reach(traced("20,20 20,10 ~30,20"), point(10, 20)) == traced("20,20 20,10 ~30,20 ~10,20")
+  expect reach(traced("20,20 20,10 ~30,20"), point(10, 20))
+    == traced("20,20 20,10 ~30,20 ~20,20 ~10,20")
   expect reach(tube, point(10, 20)) fails Refusal.runs_into(_)
 }
 

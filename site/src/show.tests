@@ -37,8 +37,10 @@ test "asking a stumped master again and again doesn't hang the page" {
   set_time_limit(120s)
   tab = open_tab("/?words=HH888888+88888888")
 
-  // This jump runs under the first H's right foot, so the tube can never change layer there.
-  move_by(tab, 14, 0)
+  // This saved jump has no join at the first H's right foot, so the tube can't change layer there.
+  job = `{"stops":[{"x":20,"y":22,"is_lit":false}]}`
+  tab.store(:local, "jobs", `{"by_title":{"“HH888888 88888888”":` + job + `}}`)
+  tab.reload()
   other = open_tab("/?words=N")
   for _ in 0..60 {
     // None of these changes the tube, so none is a reason to search again.

@@ -56,6 +56,15 @@ pub proof fn stays_on_the_way(from: Point, at: Point, next: Point, to: Point) {
   one_axis_decides(whole, next)
 }
 
+// So is a spot on its first part.
+pub proof fn falls_short_on_the_way(from: Point, nearer: Point, at: Point, to: Point) {
+  spec whole = Line { from, to }
+  spec part = Line { from, to: at }
+  claim if whole.passes_through(at) and part.passes_through(nearer) { whole.passes_through(nearer) }
+
+  stays_on_the_way(to, at, nearer, from)
+}
+
 // On each axis that a line moves along, a spot that it passes through is between its ends.
 proof fn lies_between(line: Line, spot: Point) {
   require line.passes_through(spot)

@@ -125,9 +125,9 @@ pub spec fn Tube.continues(self, start: Tube) -> Bool {
   @design == start.design and count <= @stretches.size and @stretches[..count] == start.stretches
 }
 
-// Whether all the black glass that's new since `start` has a join at each corner that it runs under.
-// Without one, the tube could never change layer there. This isn't a claim on the type, since a
-// saved tube may have such glass.
+// Whether all the black glass that's new since `start` has a join at each corner that it runs
+// under. Without one, the tube could never change layer there. This isn't a claim on the type,
+// since a saved tube may have such glass.
 pub spec fn Tube.buries_no_corner(self, start: Tube) -> Bool {
   every it in @stretches {
     it.layer == :front or start.stretches.has(it) or @design.has_no_corner_along(it.line)
