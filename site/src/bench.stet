@@ -6,6 +6,7 @@ import ./advice { Refused }
 import ./bill { Bill }
 import ./geometry { Point, line }
 import ./hint { hint_for }
+import ./jumps { is_mid_jump }
 import ./master
 import ./moves
 import ./saved { Job, Jobs, Score }
@@ -43,12 +44,16 @@ task follow_address {
   load()
 }
 
-// Takes up the saved tube, if it isn't the one in hand, with a step of Undo for each stretch.
+// Takes up the saved tube, if it isn't the one in hand, with a step of Undo for each lit stretch
+// and each jump.
 fn load() {
   restored = @job.restore(@chosen.design)
   if restored == @work { return }
   @history.clear()
-  for count in 0..restored.stretches.size { @history.record(restored.cut_to(count)) }
+  for count in 0..restored.stretches.size {
+    if not is_mid_jump(restored, count) { @history.record(restored.cut_to(count)) }
+  }
+
   @work = restored
   clear_marks()
 }

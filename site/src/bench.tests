@@ -1,5 +1,5 @@
 import test_tabs { css, open_tab, wait }
-import ./playing { click_along, drawn, layers }
+import ./playing { click_along, drawn, layers, move_by }
 
 with test_tabs
 
@@ -14,6 +14,27 @@ test "each sign's tube is kept through a reload and a visit to another, and can 
   expect layers(tab) == (3, 0)
   tab.click("Undo")
   expect layers(tab) == (2, 0)
+}
+
+test "after a reload, a jump with a join is still one step of Undo" {
+  tab = open_tab("/?words=HI")
+  for (dx, dy) in [(14, 0), (6, 0), (3, -4), (0, -4)] { move_by(tab, dx, dy) }
+  tab.reload()
+  expect layers(tab) == (2, 4)
+  for left in [(2, 3), (2, 2), (1, 2), (0, 2), (0, 0)] {
+    tab.click("Undo")
+    expect layers(tab) == left
+  }
+}
+
+test "a tube that was saved with no join in its jump opens as it was" {
+  tab = open_tab("/")
+
+  // The jump to 56,26 runs under two corners that are 2.8 cm apart, so it can't be made now.
+  stops = `[{"x":42,"y":40,"is_lit":false},{"x":56,"y":26,"is_lit":false}]`
+  tab.store(:local, "jobs", `{"by_title":{"Flamingo":{"stops":` + stops + `}}}`)
+  tab.reload()
+  expect drawn(tab, ".tip") == "56,26" and layers(tab) == (0, 2)
 }
 
 test "the key for Redo, with nothing to redo, leaves Go behind on" {

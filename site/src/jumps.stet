@@ -2,7 +2,7 @@
 import ./design { Design }
 import ./geometry { Point, distance_squared, line }
 import ./touching { falls_short_on_the_way, stays_on_the_way }
-import ./tube { Tube, are_close }
+import ./tube { Tube, are_close, joint }
 
 // Takes the tube straight to `target` on the rear layer. It stops at each corner on the way, which
 // leaves a join where the tube can later change layer.
@@ -55,6 +55,12 @@ fn first_stop(design: Design, from: Point, target: Point) -> Point {
   }
 
   stop
+}
+
+// Whether the first `count` stretches end partway along one straight run of black glass.
+pub fn is_mid_jump(tube: Tube, count: Int) -> Bool {
+  (some(before), some(after)) = (tube.stretches.get(count - 1), tube.stretches.get(count)) else return false
+  before.layer == :rear and after.layer == :rear and joint(before, after).is_straight()
 }
 
 // All the new glass is black, and goes straight to `target`. It has a join at each corner on the
