@@ -16,6 +16,23 @@ test "every picture can be finished" {
   expect finish(Tube(Picture.all[each(0..4)].design())) is not none
 }
 
+// The stars depend on these prices, so a weaker search mustn't raise them.
+table most_cents(picture: Picture) -> Int {
+  :heart    => 10170
+  :cocktail => 15540
+  :flamingo => 19170
+  :island   => 25880
+}
+
+test "the master's prices don't creep up" {
+  for picture in Picture.all {
+    finished = finish(Tube(picture.design())) else panic("no way was found")
+    expect Bill(finished.stretches).total() <= most_cents(picture)
+  }
+
+  expect bill_for("OPEN LATE") is some(bill) and bill.total() <= 18790
+}
+
 test "every letter can be finished, alone, doubled and above itself" {
   letter = Char(alphabet[each(0..36)])
   expect bill_for("{letter}") is not none
