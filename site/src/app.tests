@@ -1,4 +1,4 @@
-import test_tabs { css, open_tab }
+import test_tabs { BrowserTab, css, open_tab, wait }
 import ./playing { advice_text, click_along, drawn, layers, nearly_a_flamingo, point_along }
 
 with test_tabs
@@ -180,6 +180,23 @@ test "glass takes the color of its stroke" {
   tab = open_tab("/")
   click_along(tab, "10,14")
   expect drawn(tab, "#board .front", names: "stroke") == "#ffa92e"
+}
+
+// Which coat of the black glass is on top at a spot, once Escape has cleared the preview away.
+fn coat_at(tab: BrowserTab, x: F64, y: F64) -> Text {
+  tab.point_at(css("#board"), x, y)
+  tab.press("escape")
+  wait(200ms)
+  ["rear", "gap", "casing"].filter(it => tab.count(css(".{it}:hover")) == 1).join(" ")
+}
+
+test "black stretches 1 cm apart have a gap between them, and one behind lit glass still shows" {
+  tab = open_tab("/")
+  click_along(tab, "5,50 64,50 60,51 8,51")
+  expect [50.0, 50.5, 51.0].map(y => coat_at(tab, 30.0, y)) == ["rear", "gap", "rear"]
+
+  click_along(tab, "36,69 36,57 36,69")
+  expect coat_at(tab, 36.63, 62.0) == "casing"
 }
 
 test "a sign with every stroke lit stays dark until the tube is brought to electrode B" {

@@ -7,6 +7,8 @@ pub view Glass(tube: Tube) {
   all = pieces(tube)
 
   <g class="glass">
+    for piece in all if piece.tint is none { <path class="casing" d={piece.path}/> }
+    for piece in all if piece.tint is none { <path class="gap" d={piece.path}/> }
     for piece in all if piece.tint is none { <path class="rear" d={piece.path}/> }
     for i in 1..tube.stretches.size if tube.stretches[i].layer != tube.stretches[i - 1].layer {
       at = tube.stretches[i].line.from
