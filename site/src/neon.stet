@@ -1,6 +1,8 @@
 // The finished sign, switched on against a brick wall.
 import ./curves { Piece, pieces }
+import ./design { Design }
 import ./geometry { Point }
+import ./moves { Direction }
 import ./tube { Tube }
 
 pub view Neon(tube: Tube) {
@@ -23,8 +25,8 @@ pub view Neon(tube: Tube) {
 
     <g class="light spill" filter="url(#spill)"><Gas all={all}/></g>
     <rect x="-200" y="-200" width="600" height="600" fill="url(#bricks)"/>
-    <Lead from={design.start} sway={-9}/>
-    <Lead from={design.end} sway={9}/>
+    <Lead from={design.start} toward={nearest_edge(design, design.start)} sway={-9}/>
+    <Lead from={design.end} toward={nearest_edge(design, design.end)} sway={9}/>
     for piece in all if piece.tint is none { <path class="blacked-out" d={piece.path}/> }
     for piece in all if piece.tint is not none { <path class="cold" d={piece.path}/> }
     <g class="light">
@@ -42,8 +44,21 @@ view Gas(all: [Piece]) {
   }
 }
 
-// An electrode's cap, and the cable that hangs from it.
-view Lead(from: Point, sway: Int) {
-  <path class="cable" d="M{from.x},{from.y} c0,10 {sway},8 {sway},40 v200"/>
+// In a tie, a cable hangs down.
+fn nearest_edge(design: Design, spot: Point) -> Direction {
+  (below, beside) = (design.height - spot.y, design.width - spot.x)
+  nearest = min(min(below, spot.y), min(beside, spot.x))
+  if below == nearest { return :down }
+  if spot.x == nearest { return :left }
+  if beside == nearest { :right } else { :up }
+}
+
+// An electrode's cap, and the cable that leads off from it. One that goes sideways sags.
+view Lead(from: Point, toward: Direction, sway: Int) {
+  (dx, dy) = (toward.dx, toward.dy)
+  (drift_x, drift_y) = if dx == 0 { (sway, 0) } else { (0, sway.abs()) }
+  bow = "{8 * dx + drift_x},{8 * dy + drift_y} {40 * dx + drift_x},{40 * dy + drift_y}"
+
+  <path class="cable" d="M{from.x},{from.y} c{10 * dx},{10 * dy} {bow} l{200 * dx},{200 * dy}"/>
   <circle class="cap" cx={from.x} cy={from.y} r="1.2"/>
 }
