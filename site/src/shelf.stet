@@ -34,6 +34,20 @@ view Thumbnail(design: Design) {
 view WordForm() {
   var typed = router.query("words") else ""
   var problem = ""
+  live in_address = router.query("words")
+
+  // Words in the address that can't be made get the same answer as typed ones.
+  task explain_address {
+    restart on @in_address
+
+    @problem = ""
+    words = @in_address else return
+    _ = lettering.write(words) catch reason {
+      @typed = words
+      @problem = reason.explanation()
+      return
+    }
+  }
 
   fn draw_words() {
     _ = lettering.write(@typed) catch reason {

@@ -42,6 +42,30 @@ test "a broken link opens the flamingo" {
   expect tab.texts(css("[aria-current] .name")) == ["Flamingo"]
 }
 
+test "words in the address that can't be made open the flamingo, and say why" {
+  (words, reason) = each(
+    ("A+B+C", "A sign has room for 2 words."),
+    ("FLAMINGOS", "A word can have up to 8 letters."),
+    ("a%26b", "There's no pattern for “&”. Use A to Z and 0 to 9."),
+    ("", "Type a word first."),
+  )
+  tab = open_tab("/?words={words}")
+  expect tab.texts(css("[aria-current] .name")) == ["Flamingo"]
+  expect tab.texts(css("nav [role=alert]")) == [reason]
+}
+
+test "the reason comes and goes with the address that it's about" {
+  tab = open_tab("/?words=A+B+C")
+  tab.click(css(".name", text: "Flamingo"))
+  expect tab.count(css("nav [role=alert]")) == 0
+  tab.type("Your own words", "HI")
+  tab.back()
+  expect tab.is_visible("A sign has room for 2 words.") and tab.value("Your own words") == "A B C"
+  for address in ["/", "/?words=HI"] {
+    expect open_tab(address).count(css("nav [role=alert]")) == 0
+  }
+}
+
 test "the largest sign of words opens, with a price to beat" {
   tab = open_tab("/?words=88888888+88888888")
   expect tab.texts(css("#lit")) == ["0 of 192 strokes lit"] and tab.is_visible("The master's price")
