@@ -32,7 +32,7 @@ view Page() {
     </main>
     <aside>
       if bench.work.is_finished() and not show.is_watching {
-        <Verdict price={bench.price} par={bench.par else bench.price}/>
+        <Verdict price={bench.price} par={bench.par}/>
       }
       <Invoice
         title={if show.is_watching { "The master's bill" } else { "Your bill" }}

@@ -62,7 +62,7 @@ fn save() {
   title = @chosen.title
   stops = saved.stops(@work)
   score = if @work.is_finished() {
-    some(Score { price: @price, stars: bill.stars(@price, @par else @price) })
+    some(Score { price: @price, stars: bill.stars(@price, @par) })
   } else {
     none
   }

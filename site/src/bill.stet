@@ -78,10 +78,13 @@ pub const two_star_margin = 20
 
 pub type Rating = Int where 1 <= it <= 3
 
-pub fn stars(price: Int, par: Int) -> Rating {
-  claim (result == 3) == (100 * price <= 105 * par)
-  claim if par >= 0 { (result >= 2) == (100 * price <= 120 * par) }
+// The master has no price for a sign that it can't finish.
+pub fn stars(price: Int, masters_price: Int?) -> Rating {
+  claim if masters_price is none { result == 1 }
+  claim if masters_price is some(par) { (result == 3) == (100 * price <= 105 * par) }
+  claim if masters_price is some(par) and par >= 0 { (result >= 2) == (100 * price <= 120 * par) }
 
+  par = masters_price else return 1
   if 100 * (price - par) <= three_star_margin * par { return 3 }
   if 100 * (price - par) <= two_star_margin * par { 2 } else { 1 }
 }
