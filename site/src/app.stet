@@ -38,7 +38,7 @@ view Page() {
         title={if show.is_watching { "The master's bill" } else { "Your bill" }}
         tube={show.on_stage}
         par={bench.par}
-        best={bench.best_for(bench.chosen.title)?.price}
+        best={bench.best?.price}
       />
       <Rules/>
     </aside>

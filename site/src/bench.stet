@@ -3,13 +3,14 @@ import router
 import storage
 import extra/undo
 import ./advice { Refused }
-import ./bill { Bill }
+import ./bill { Bill, Rating }
 import ./geometry { Point, line }
 import ./hint { hint_for }
 import ./jumps { is_mid_jump }
 import ./master
 import ./moves
-import ./saved { Job, Jobs, Score }
+import ./pictures { Picture }
+import ./saved { Job, Jobs }
 import ./sign
 import ./tube { Tube }
 
@@ -23,7 +24,9 @@ live job = @jobs.value.by_title.get(@chosen.title) else Job {}
 
 // The master's own tube for this design, and its price.
 pub live model = master.finish(Tube(@chosen.design))
-pub live par = @model.map(it => Bill(it.stretches).total())
+pub live par = price_of(@model)
+
+pub live best = @job.score(@chosen.design, @par)
 
 pub var work = Tube(@chosen.design)
 pub live price = Bill(@work.stretches).total()
@@ -59,22 +62,19 @@ fn load() {
 }
 
 fn save() {
-  title = @chosen.title
-  stops = saved.stops(@work)
-  score = if @work.is_finished() {
-    some(Score { price: @price, stars: bill.stars(@price, @par) })
-  } else {
-    none
-  }
-
-  @jobs.change(it => {
-    edit entry = it.by_title.get_or_insert(title, Job {})
-    entry.stops = copy stops
-    if score is some(earned) { entry.note_score(earned) }
-  })
+  (title, tube) = (@chosen.title, @work)
+  @jobs.change(it => it.by_title.get_or_insert(title, Job {}).note(tube))
 }
 
-pub fn best_for(title: Str) -> Score? { @jobs.value.by_title.get(title)?.score() }
+// These are worked out as the page is built, so that the shelf's stars don't wait for the master.
+const picture_pars = Picture.all.map(it => price_of(master.finish(Tube(it.design()))))
+
+fn price_of(tube: Tube?) -> Int? { tube.map(it => Bill(it.stretches).total()) }
+
+pub fn stars_for(picture: Picture) -> Rating? {
+  entry = try @jobs.value.by_title.get(picture.title)
+  entry.score(picture.design(), picture_pars[Int(picture)])?.stars
+}
 
 // Takes the tube to `target`, or else shows why it can't go there.
 pub fn go_to(target: Point) {

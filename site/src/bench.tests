@@ -1,5 +1,5 @@
 import test_tabs { css, open_tab, wait }
-import ./playing { click_along, drawn, layers, move_by }
+import ./playing { click_along, drawn, layers, move_by, nearly_a_flamingo }
 
 with test_tabs
 
@@ -76,6 +76,18 @@ test "stars go on the shelf only when a sign is finished, and stay there" {
   expect tab.count(css("nav .earned")) == 3
 }
 
+test "a picture's stars on the shelf come from its own best tube, and its own master's price" {
+  set_time_limit(120s)
+  tab = open_tab("/")
+  click_along(tab, "{nearly_a_flamingo} 56,69")
+  tab.click(css(".name", text: "Heart"))
+  for _ in 0..40 { tab.press("h") }
+  tab.visit("/?words=N")
+  for (name, count) in [("heart", 3), ("cocktail", 0), ("flamingo", 2), ("island", 0)] {
+    expect tab.count(css("a[href$={name}] .earned")) == count
+  }
+}
+
 test "two tabs on one sign share its tube, and leave other signs alone" {
   (first, second, other) = (open_tab("/?words=M"), open_tab("/?words=M"), open_tab("/?words=N"))
   first.click("Hint")
@@ -145,6 +157,19 @@ test "whichever part of a save is spoiled, all the rest is kept" {
   tab.click("Hint")
   other = open_tab("/?words=MM")
   expect layers(other) == (1, 1) and other.is_visible("$9.00")
+}
+
+test "a best tube is kept if the rest of its save is spoiled, and ignored if it's spoiled itself" {
+  tube = `[{"x":6,"y":6,"is_lit":true},{"x":16,"y":22,"is_lit":true},{"x":16,"y":6,"is_lit":true}]`
+  spoiled = each("-1", "null", `"x"`, "[]", `{}`, tube.replace("22", "201"), tube)
+  n = `"“N”":{"stops":7,"best_stops":` + tube + `}`
+  m = `"“M”":{"stops":` + both_stops + `,"best_stops":` + spoiled + `}`
+  tab = open_tab("/?words=N")
+  tab.store(:local, "jobs", `{"by_title":{` + "{n},{m}" + `}}`)
+  tab.reload()
+  expect tab.texts(css("#bill dd"))[2..] == ["$0.00", "$4.00", "$4.00"]
+  tab.visit("/?words=M")
+  expect layers(tab) == (1, 1) and not tab.is_visible("Your best")
 }
 
 test "a saved score with impossible stars is ignored and replaced, and other signs keep theirs" {

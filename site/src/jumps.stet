@@ -59,7 +59,8 @@ fn first_stop(design: Design, from: Point, target: Point) -> Point {
 
 // Whether the first `count` stretches end partway along one straight run of black glass.
 pub fn is_mid_jump(tube: Tube, count: Int) -> Bool {
-  (some(before), some(after)) = (tube.stretches.get(count - 1), tube.stretches.get(count)) else return false
+  (some(before), some(after)) =
+    (tube.stretches.get(count - 1), tube.stretches.get(count)) else return false
   before.layer == :rear and after.layer == :rear and joint(before, after).is_straight()
 }
 

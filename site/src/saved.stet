@@ -1,6 +1,6 @@
 // What the browser keeps for each sign.
 import json { Json }
-import ./bill { Rating }
+import ./bill { Bill, Rating }
 import ./design { Design }
 import ./geometry { Coordinate, point }
 import ./tube { Layer, Tube }
@@ -8,13 +8,17 @@ import ./tube { Layer, Tube }
 pub data Stop { x: Coordinate, y: Coordinate, is_lit: Bool }
 pub Stop is Json
 
-pub data Score { price: Size, stars: Rating }
+// A sign's best finish. One from an older save has no tube.
+pub type Score { pub readonly price: Int, pub readonly stars: Rating, pub readonly tube: Tube? }
+  claim if @tube is some(kept) {
+    kept.is_finished() and @price == Bill(kept.stretches).total()
+  }
 
-// A score as it's saved, which may have been edited, so read it through `Job.score`.
+// All that older saves kept of a finish. It may have been edited, so read it through `Job.score`.
 pub data Best { price: Size, stars: Int }
 pub Best is Json
 
-pub data Job { stops: List<Stop> = [], best: Best? = none }
+pub data Job { stops: List<Stop> = [], best: Best? = none, best_stops: List<Stop>? = none }
 pub Job is Json
 
 // Jobs are found by their sign's title.
@@ -34,9 +38,13 @@ pub fn read_jobs(text: Str) -> Jobs? {
   jobs
 }
 
-// Keeps the stops before the first that can't be read, and the score if that can be.
+// Keeps the stops before the first that can't be read, and the score and best tube if those can be.
 fn salvage(saved: json.Node) -> Job {
-  var job = Job { best: saved.at("best").decode<Best?>() catch _ { none } }
+  var job = Job {
+    best: saved.at("best").decode<Best?>() catch _ { none },
+    best_stops: saved.at("best_stops").decode<List<Stop>?>() catch _ { none },
+  }
+
   for item in saved.at("stops").as_list() else json.no_items {
     stop = item.decode<Stop>() catch _ { break }
     job.stops.push(stop)
@@ -49,24 +57,78 @@ pub fn stops(tube: Tube) -> List<Stop> {
   tube.stretches.map(it => Stop { x: it.line.to.x, y: it.line.to.y, is_lit: it.layer == :front })
 }
 
-// The best score so far. One whose stars couldn't have been earned doesn't count.
-pub fn Job.score(self) -> Score? {
-  claim (result is not none) == (@best is some(kept) and 1 <= kept.stars <= 3)
-  claim if result is some(score) { @best == Best { price: score.price, stars: score.stars } }
+// The best finish so far. If there's a tube, its price and stars are worked out afresh.
+pub fn Job.score(self, design: Design, par: Int?) -> Score? {
+  claim result?.tube == @best_tube(design)
+  claim if result is some(score) and score.tube is not none {
+    score.stars == bill.stars(score.price, par)
+  }
 
-  best = try @best
-  Score { price: best.price, stars: try Rating.of(best.stars) }
+  claim if @best_tube(design) is none { result == @bare_score() }
+
+  tube = @best_tube(design) else return @bare_score()
+  price = Bill(tube.stretches).total()
+  Score { price, stars: bill.stars(price, par), tube }
 }
 
-pub fn Job.note_score(edit self, score: Score) {
-  spec is_beaten = old @score() is some(earlier) and earlier.price <= score.price
-  claim if is_beaten { identical(self, old self) } else { @score() == score }
-  claim @stops == old @stops
-  claim @score() is some(best) and best.price <= score.price
-  claim if old @score() is some(earlier) { @score() is some(best) and best.price <= earlier.price }
+// A saved best tube counts only if the rules allow all of it, and it finishes the sign.
+fn Job.best_tube(self, design: Design) -> Tube? {
+  claim if result is some(tube) {
+    tube.is_finished()
+      and tube.design == Frozen.of(design)
+      and @best_stops is some(path)
+      and tube.stretches.size == path.size
+      and follows(tube, path)
+  }
 
-  if @score() is some(best) and best.price <= score.price { return }
-  @best = Best { price: score.price, stars: score.stars }
+  path = try @best_stops
+  tube = Job { stops: path }.restore(design)
+  if tube.stretches.size == path.size and tube.is_finished() { tube } else { none }
+}
+
+// An older save's score. One whose stars couldn't have been earned doesn't count.
+fn Job.bare_score(self) -> Score? {
+  claim (result is not none) == (@best is some(kept) and 1 <= kept.stars <= 3)
+  claim if result is some(score) {
+    @best is some(kept) and kept.price == score.price and kept.stars == score.stars
+  }
+
+  best = try @best
+  Score { price: best.price, stars: try Rating.of(best.stars), tube: none }
+}
+
+// Saves the tube that's on the board, and keeps it as the best if it's the cheapest finish so far.
+pub fn Job.note(edit self, tube: Tube) {
+  spec price = Bill(tube.stretches).total()
+  spec is_best = tube.is_finished() and match (old @best_tube(tube.design), old @bare_score()) {
+    (some(earlier), _) => price < Bill(earlier.stretches).total()
+    (none, some(bare)) => price <= bare.price
+    (none, none) => true
+  }
+
+  claim @stops == stops(tube)
+  claim if is_best { @best_tube(tube.design) == tube and @best is none }
+  claim if not is_best { @best_stops == old @best_stops and @best == old @best }
+
+  // A best tube is never lost, and only gives way to a cheaper one.
+  claim if old @best_tube(tube.design) is some(earlier) {
+    @best_tube(tube.design) is some(kept)
+      and (kept == earlier or Bill(kept.stretches).total() < Bill(earlier.stretches).total())
+  }
+
+  @stops = stops(tube)
+  if not tube.is_finished() or not @is_beaten_by(tube) { return }
+  proof a_saved_tube_comes_back(tube, Job { stops: stops(tube) }, tube.design)
+  @best_stops = stops(tube)
+  @best = none
+}
+
+// In a tie the earlier tube stays, but a bare price gives way.
+fn Job.is_beaten_by(self, tube: Tube) -> Bool {
+  price = Bill(tube.stretches).total()
+  if @best_tube(tube.design) is some(kept) { return price < Bill(kept.stretches).total() }
+  bare = @bare_score() else return true
+  price <= bare.price
 }
 
 // A save may have been edited, or made for an older drawing. So it's bent again under the rules, as

@@ -16,7 +16,7 @@ pub view Shelf() {
       >
         <Thumbnail design={picture.design()}/>
         <span class="name">{picture.title}</span>
-        <Stars rating={bench.best_for(picture.title)?.stars}/>
+        <Stars rating={bench.stars_for(picture)}/>
       </a>
     }
     <WordForm/>
