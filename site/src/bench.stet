@@ -105,6 +105,10 @@ pub fn take_hint() {
 
 pub fn start_over() { change_to(@work.cut_to(0)) }
 
+pub fn bring_back_best() {
+  if @best?.tube is some(tube) { change_to(tube) }
+}
+
 pub fn toggle_behind() { @stays_behind = not @stays_behind }
 
 pub fn step_back() {

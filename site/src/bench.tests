@@ -1,4 +1,4 @@
-import test_tabs { css, open_tab, wait }
+import test_tabs { BrowserTab, css, open_tab, wait }
 import ./playing { click_along, drawn, layers, move_by, nearly_a_flamingo }
 
 with test_tabs
@@ -62,6 +62,86 @@ test "the best price is kept after a dearer try, and replaced after a cheaper on
   tab.click("Start over")
   click_along(tab, "6,6 2,6 2,2 6,6 16,22 16,6")
   expect tab.texts(css("#bill dd"))[2..] == ["$23.70", "$4.00", "$4.00"]
+}
+
+const cheap_n = "6,6 16,22 16,6"
+
+const cheap_n_stops =
+  `[{"x":6,"y":6,"is_lit":true},{"x":16,"y":22,"is_lit":true},{"x":16,"y":6,"is_lit":true}]`
+
+fn make_a_dear_n(tab: BrowserTab) {
+  tab.click("Go behind")
+  click_along(tab, "6,6 6,22 16,22 6,6 16,22 16,6")
+}
+
+// The total, the master's price and any best price.
+fn prices(tab: BrowserTab) -> List<Text> { tab.texts(css("#bill dd"))[2..].list() }
+
+fn award(tab: BrowserTab) -> Text? { tab.attribute(css(".award"), "aria-label") }
+
+test "My best brings back the cheapest tube after Start over and a reload, as one step of Undo" {
+  set_time_limit(120s)
+  tab = open_tab("/?words=N")
+  expect tab.is_disabled("My best")
+  make_a_dear_n(tab)
+  expect prices(tab) == ["$54.90", "$4.00", "$54.90"] and award(tab) == "1 of 3 stars"
+  tab.click("Start over")
+  click_along(tab, cheap_n)
+  expect prices(tab) == ["$4.00", "$4.00", "$4.00"] and award(tab) == "3 of 3 stars"
+  tab.click("Start over")
+  make_a_dear_n(tab)
+  tab.click("Start over")
+  tab.reload()
+  expect prices(tab) == ["$0.00", "$4.00", "$4.00"]
+
+  tab.click("My best")
+  expect prices(tab) == ["$4.00", "$4.00", "$4.00"] and tab.count(css("#neon")) == 1
+  expect tab.is_disabled("My best")
+  tab.click("Undo")
+  expect layers(tab) == (0, 0) and drawn(tab, ".tip") == "6,22" and tab.is_enabled("My best")
+
+  tab.click("Show me")
+  expect not tab.is_visible("My best")
+}
+
+test "no price in a save changes what its best tube costs" {
+  tab = open_tab("/?words=N")
+  click_along(tab, cheap_n)
+  tab.click("Start over")
+
+  // The page saves no price now, so one has to be put in.
+  text = tab.stored(:local, "jobs") else ""
+  edited = text.replace(`"stops":[]`, `"stops":[],"best":{"price":0,"stars":1}`)
+  expect not text.contains("price") and edited != text
+  tab.store(:local, "jobs", edited)
+  tab.reload()
+  expect prices(tab) == ["$0.00", "$4.00", "$4.00"] and tab.is_enabled("My best")
+}
+
+test "an older save's price stays through a dearer finish, and an equal one is kept as the best" {
+  tab = open_tab("/?words=N")
+  tab.store(:local, "jobs", `{"by_title":{"“N”":{"stops":[],"best":{"price":400,"stars":3}}}}`)
+  tab.reload()
+  expect prices(tab) == ["$0.00", "$4.00", "$4.00"] and tab.is_disabled("My best")
+  make_a_dear_n(tab)
+  tab.click("Start over")
+  expect prices(tab) == ["$0.00", "$4.00", "$4.00"] and tab.is_disabled("My best")
+
+  click_along(tab, cheap_n)
+  tab.click("Start over")
+  tab.click("My best")
+  expect prices(tab) == ["$4.00", "$4.00", "$4.00"]
+}
+
+test "a tab that hasn't heard of a cheaper tube doesn't replace it with its own" {
+  tab = open_tab("/?words=N")
+  tab.click("Go behind")
+  click_along(tab, "6,6 6,22 16,22 6,6 16,22")
+  other = `{"best_stops":` + cheap_n_stops + `}`
+  tab.store(:local, "jobs", `{"by_title":{"“N”":` + other + `}}`, is_heard: false)
+  click_along(tab, "16,6")
+  tab.reload()
+  expect prices(tab) == ["$54.90", "$4.00", "$4.00"]
 }
 
 test "stars go on the shelf only when a sign is finished, and stay there" {
@@ -160,7 +240,7 @@ test "whichever part of a save is spoiled, all the rest is kept" {
 }
 
 test "a best tube is kept if the rest of its save is spoiled, and ignored if it's spoiled itself" {
-  tube = `[{"x":6,"y":6,"is_lit":true},{"x":16,"y":22,"is_lit":true},{"x":16,"y":6,"is_lit":true}]`
+  tube = cheap_n_stops
   spoiled = each("-1", "null", `"x"`, "[]", `{}`, tube.replace("22", "201"), tube)
   n = `"“N”":{"stops":7,"best_stops":` + tube + `}`
   m = `"“M”":{"stops":` + both_stops + `,"best_stops":` + spoiled + `}`

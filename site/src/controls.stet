@@ -72,4 +72,11 @@ view Tools() {
   <button disabled={bench.work.stretches.is_empty()} on.click={bench.start_over()}>
     <Icon name={icons.rotate_ccw}/>"Start over"
   </button>
+  <button
+    data-tip="Put your cheapest finished tube back on the board"
+    disabled={bench.best?.tube is none or bench.best?.tube == bench.work}
+    on.click={bench.bring_back_best()}
+  >
+    <Icon name={icons.trophy}/>"My best"
+  </button>
 }

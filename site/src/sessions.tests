@@ -21,11 +21,16 @@ data Model {
   future: List<Tube> = [],
   goes_behind: Bool = false,
   is_refused: Bool = false,
-  prices_paid: List<Int> = [],
+  finishes: List<Tube> = [],
 }
 
+fn price_of(tube: Tube) -> Int { Bill(tube.stretches).total() }
+
+// The sort is stable, so the earlier wins a tie.
+fn Model.best(self) -> Tube? { @finishes.sorted_by(it => price_of(it)).first() }
+
 fn Model.take_up(edit self, take tube: Tube) {
-  if tube.is_finished() { @prices_paid.push(Bill(tube.stretches).total()) }
+  if tube.is_finished() { @finishes.push(tube) }
   @tube = tube
   @goes_behind = false
   @is_refused = false
@@ -48,7 +53,7 @@ fn Model.move(edit self, tab: BrowserTab, target: Point) {
   @change(next)
 }
 
-type Step = light | jump | wander | go_behind | back | forward | start_again | reload
+type Step = light | jump | wander | go_behind | back | forward | start_again | my_best | reload
 
 // Takes the step both on the page and in the model.
 fn Model.play(edit self, tab: BrowserTab, step: Step, edit rng: random.Rng) {
@@ -77,10 +82,25 @@ fn Model.play(edit self, tab: BrowserTab, step: Step, edit rng: random.Rng) {
       tab.click("Start over")
       @change(@tube.cut_to(0))
     }
+    :my_best => if @best() is some(best) and best != @tube {
+      tab.click("My best")
+      @change(best)
+    }
     :reload => {
       tab.reload()
-      past = List.filled_by(@tube.stretches.size, count => @tube.cut_to(count))
-      self = Model { tube: @tube, past, prices_paid: @prices_paid }
+
+      // A jump is one step of Undo, whatever joins it has.
+      glass = copy @tube.stretches
+      var past = List<Tube>()
+      for i, stretch in glass {
+        is_join = i > 0
+          and glass[i - 1].layer == :rear
+          and stretch.layer == :rear
+          and Bill(glass[i - 1..i + 1]).bends == 0
+        if not is_join { past.push(@tube.cut_to(i)) }
+      }
+
+      self = Model { tube: @tube, past, finishes: @finishes }
     }
   }
 }
@@ -94,10 +114,12 @@ fn Model.expect_shown(self, tab: BrowserTab) {
     expect layers(tab) == (lit, glass.size - lit)
   }
 
-  prices = [some(Bill(glass).total()), some(masters_price), @prices_paid.min()].filter_map(it => it)
+  best_price = @best().map(it => price_of(it))
+  prices = [some(price_of(@tube)), some(masters_price), best_price].filter_map(it => it)
   expect tab.texts(css("#bill dd"))[2..] == prices.map(it => bill.dollars(it))
   expect tab.is_disabled("Undo") == @past.is_empty()
     and tab.is_disabled("Redo") == @future.is_empty()
+  expect tab.is_disabled("My best") == (@finishes.is_empty() or @best() == @tube)
   expect tab.attribute("Go behind", "aria-pressed") == "{@goes_behind}"
   expect (tab.count(css(".fault")) == 1) == @is_refused
 }
@@ -109,7 +131,7 @@ test "through random play on an N, the page agrees with a plain model" {
 
   // Random play may never finish the sign, so each run begins with a dear finish to improve on.
   for target in points("6,6 2,6 2,2 6,6 16,22 16,6") { model.move(tab, target) }
-  expect model.prices_paid == [2370]
+  expect model.finishes.map(it => price_of(it)) == [2370]
 
   for _ in 0..60 {
     // Lighting is favored, so that the sign gets finished.
