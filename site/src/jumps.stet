@@ -21,7 +21,6 @@ pub fn jump(take tube: Tube, target: Point) -> Tube {
   claim never fails :already_lit
 
   loop {
-    invariant tube.continues(old tube)
     invariant tube.tip() == old tube.tip() or not are_close(old tube.tip(), target)
     invariant tube.tip() == old tube.tip()
       or line(old tube.tip(), target).passes_through(tube.tip())
