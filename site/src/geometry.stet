@@ -19,7 +19,7 @@ pub fn cross(origin: Point, a: Point, b: Point) -> Int {
 }
 
 // Seen from `origin`, this is negative if `a` and `b` are more than a right angle apart.
-fn dot(origin: Point, a: Point, b: Point) -> Int {
+pub fn dot(origin: Point, a: Point, b: Point) -> Int {
   (a.x - origin.x) * (b.x - origin.x) + (a.y - origin.y) * (b.y - origin.y)
 }
 
@@ -52,7 +52,7 @@ pub fn Line.millimeters(self) -> Int {
 }
 
 // Whether the ends of `other` are on opposite sides of this line.
-fn Line.separates(self, other: Line) -> Bool {
+pub fn Line.separates(self, other: Line) -> Bool {
   first = cross(@from, @to, other.from)
   second = cross(@from, @to, other.to)
   (first < 0 and second > 0) or (first > 0 and second < 0)

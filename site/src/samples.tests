@@ -1,5 +1,6 @@
 // Small designs and tubes that several tests use.
-import ./design { Design, draw, points }
+import ./design { Design, Tint, draw, points }
+import ./drawing { Drawing }
 import ./geometry { collide, point }
 import ./tube { Layer, Tube, are_close }
 
@@ -40,3 +41,21 @@ pub fn expect_traceable(design: Design) {
 }
 
 pub const alphabet = "ABCDEFGHIJKLMNOPQRSTUVWXYZ0123456789"
+
+// Draws a path such as "10,10 30,15; 20,5 20,30" a stroke at a time, as the pen would.
+pub fn sketched(path: Str, tint: Tint = :pink) -> Drawing {
+  var drawing = Drawing.blank()
+  for stroke in draw(tint, path) { drawing = drawing.with_stroke(stroke) }
+  drawing
+}
+
+pub const zed_path = "10,10 40,10 10,40 40,40"
+pub const star_path = "40,10 58,64 11,31 69,31 22,64 40,10"
+
+// Short strokes that don't touch, eight to a row. The first is from 4,4 to 8,6.
+pub fn dashes(count: Int) -> Text {
+  List.filled_by(count, i => {
+    (x, y) = (4 + 9 * (i % 8), 4 + 7 * (i / 8))
+    "{x},{y} {x + 4},{y + 2}"
+  }).join("; ")
+}

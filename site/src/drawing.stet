@@ -1,0 +1,107 @@
+// A drawing of the player's own, and its three rules. They're claims on the type, and other files
+// can't write its strokes, so no drawing anywhere in the page can break them.
+import ./design { Stroke }
+import ./geometry { Line, Point, collide }
+import ./splitting
+import ./tube { are_close }
+
+// The sheet is this many centimeters square.
+pub const sheet_size = 80
+pub const most_strokes = 80
+
+pub type Flaw = bad_stroke(Line) | too_close(Point, Point) | in_the_way(Line) | too_many(count: Int)
+
+pub type Drawing { pub readonly strokes: List<Stroke> }
+  claim every stroke in @strokes { is_drawable(stroke.line) }
+  // No two corners are under 3 cm apart.
+  claim every a in @strokes {
+    every b in @strokes { crowded_ends(a.line, b.line) is none }
+  }
+  // Strokes meet only where both end.
+  claim every j in 0..@strokes.size {
+    every i in 0..j { not collide(@strokes[i].line, @strokes[j].line) }
+  }
+  claim @strokes.size <= most_strokes
+
+// Whether the line has some length, and is at least 1 cm inside the sheet.
+fn is_drawable(line: Line) -> Bool {
+  line.from != line.to and is_on_sheet(line.from) and is_on_sheet(line.to)
+}
+
+fn is_on_sheet(spot: Point) -> Bool { 0 < spot.x < sheet_size and 0 < spot.y < sheet_size }
+
+fn are_crowded(a: Point, b: Point) -> Bool { a != b and are_close(a, b) }
+
+// Finds an end of `a` and an end of `b` that are too near each other.
+fn crowded_ends(a: Line, b: Line) -> (Point, Point)? {
+  if are_crowded(a.from, b.from) { return (a.from, b.from) }
+  if are_crowded(a.from, b.to) { return (a.from, b.to) }
+  if are_crowded(a.to, b.from) { return (a.to, b.from) }
+  if are_crowded(a.to, b.to) { return (a.to, b.to) }
+  none
+}
+
+pub fn Drawing.blank() -> Drawing { Drawing { strokes: [] } }
+
+// Takes the strokes just as they are, or fails with the first rule that they break.
+pub fn Drawing.new(take strokes: List<Stroke>) -> Drawing {
+  claim if succeeds { result.strokes == old strokes }
+  claim if fails flaw { is_to_blame(flaw, old strokes) }
+
+  for stroke in strokes {
+    if not is_drawable(stroke.line) { fail Flaw.bad_stroke(stroke.line) }
+  }
+
+  for a in strokes {
+    for b in strokes {
+      if crowded_ends(a.line, b.line) is some((one, other)) { fail Flaw.too_close(one, other) }
+    }
+  }
+
+  for j in 0..strokes.size {
+    for i in 0..j {
+      if collide(strokes[i].line, strokes[j].line) { fail Flaw.in_the_way(strokes[i].line) }
+    }
+  }
+
+  if strokes.size > most_strokes { fail Flaw.too_many(strokes.size) }
+  Drawing { strokes }
+}
+
+// Strokes that keep the rules are never refused, and what's marked really breaks one.
+spec fn is_to_blame(flaw: Flaw, strokes: [Stroke]) -> Bool {
+  match flaw {
+    :bad_stroke(line) => strokes.any(it => it.line == line) and not is_drawable(line)
+    :too_close(one, other) => one != other
+      and are_close(one, other)
+      and strokes.any(it => it.line.ends_at(one))
+      and strokes.any(it => it.line.ends_at(other))
+    :in_the_way(line) => any j in 0..strokes.size {
+      any i in 0..j { strokes[i].line == line and collide(line, strokes[j].line) }
+    }
+    :too_many(count) => count == strokes.size and count > 80
+  }
+}
+
+pub fn Drawing.has_corner(self, spot: Point) -> Bool { @strokes.any(it => it.line.ends_at(spot)) }
+
+// The drawing with one more stroke, which is joined to those that it meets.
+pub fn Drawing.with_stroke(self, stroke: Stroke) -> Drawing {
+  if not is_drawable(stroke.line) { fail Flaw.bad_stroke(stroke.line) }
+  pieces = splitting.join(@strokes, stroke)
+  Drawing(pieces.map(it => it.stroke)) catch flaw {
+    :in_the_way(line) = flaw else fail flaw
+
+    // Nothing is split after all, so it's the whole stroke that has to be marked.
+    piece = pieces.first_where(it => it.stroke.line == line) else panic("a piece was lost")
+    fail Flaw.in_the_way(piece.cut_from)
+  }
+}
+
+pub fn Drawing.without(take self, index: Size) -> Drawing {
+  require index < @strokes.size
+  claim result.strokes == (old @strokes).without(index)
+
+  @strokes.remove(index)
+  self
+}
