@@ -54,9 +54,11 @@ pub spec fn Design.has_no_corner_along(self, way: Line) -> Bool {
   }
 }
 
-pub fn Design.corners(self) -> List<Point> {
+pub fn Design.corners(self) -> List<Point> { corners_of(@strokes) }
+
+pub fn corners_of(strokes: [Stroke]) -> List<Point> {
   var corners = List<Point>()
-  for stroke in @strokes {
+  for stroke in strokes {
     for spot in [stroke.line.from, stroke.line.to] {
       if not corners.has(spot) { corners.push(spot) }
     }

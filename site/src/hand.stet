@@ -69,7 +69,7 @@ pub fn let_go() {
 
 // Dragging from another corner is like lifting a pen, so the tube first goes there.
 fn begin_drag(origin: Spot) -> Stage {
-  corner = moves.corner_near(bench.work.design, origin) else return :aiming
+  corner = moves.corner_near(bench.work.design.strokes, origin) else return :aiming
   if corner == bench.work.tip() { return :aiming }
   bench.go_to(corner)
   if bench.refused is none { :tracing } else { :spent }

@@ -1,5 +1,5 @@
 // What a click, a drag or an arrow key means. Whether it's allowed is for the tube to say.
-import ./design { Design }
+import ./design { Design, Stroke, corners_of }
 import ./geometry { Line, Point, distance_squared, largest_coordinate, line }
 import ./jumps { adds_a_jump, is_on_the_way, is_taken, jump }
 import ./spot { Spot }
@@ -197,7 +197,7 @@ pub fn next_corners(tube: Tube) -> List<Point> {
 // The point that a click stands for: a corner, an end of an unlit stroke, or else bare paper.
 pub fn aim(tube: Tube, pointer: Spot) -> Point {
   design = tube.design
-  if corner_near(design, pointer) is some(corner) { return corner }
+  if corner_near(design.strokes, pointer) is some(corner) { return corner }
 
   for stroke in design.strokes.map(it => it.line).sorted_by(it => pointer.distance_to_line(it)) {
     if pointer.distance_to_line(stroke) > stroke_snap or tube.is_lit(stroke) { continue }
@@ -210,8 +210,8 @@ pub fn aim(tube: Tube, pointer: Spot) -> Point {
 
 fn whole(centimeters: F64) -> Int { centimeters.round().to_int_clamped(0, largest_coordinate) }
 
-pub fn corner_near(design: Design, pointer: Spot) -> Point? {
-  corner = try design.corners().min_by(it => pointer.distance(Spot(it)))
+pub fn corner_near(strokes: [Stroke], pointer: Spot) -> Point? {
+  corner = try corners_of(strokes).min_by(it => pointer.distance(Spot(it)))
   if pointer.distance(Spot(corner)) <= corner_snap { corner } else { none }
 }
 

@@ -152,7 +152,7 @@ test "between the corners, a click on any stroke from the tip means that stroke"
       tube = Tube(Design { ..design, start: stroke.from })
       for step in 0..=50 {
         pointer = Spot(stroke.from).toward(Spot(stroke.to), F64(step) / 50.0)
-        expect aim(tube, pointer) == (corner_near(design, pointer) else stroke.to)
+        expect aim(tube, pointer) == (corner_near(design.strokes, pointer) else stroke.to)
       }
     }
   }

@@ -1,0 +1,115 @@
+// What's on the drawing sheet, and what a click there means.
+import ./design { Stroke, Tint }
+import ./drawing { Drawing, sheet_size }
+import ./geometry { Point, line, point }
+import ./moves
+import ./spot { Spot }
+
+// How near a stroke the eraser has to be, in centimeters.
+const eraser_reach = 2.2
+
+pub type Electrode = a | b
+
+// An electrode that hasn't been placed is at its usual corner.
+pub type Draft {
+  pub readonly drawing: Drawing = Drawing.blank(),
+  pub readonly pen: Point? = none,
+  pub readonly placed_a: Point? = none,
+  pub readonly placed_b: Point? = none,
+}
+  claim if @placed_a is some(spot) { @drawing.has_corner(spot) }
+  claim if @placed_b is some(spot) { @drawing.has_corner(spot) }
+
+pub fn Draft.new(take drawing: Drawing = Drawing.blank()) -> Draft { Draft { drawing } }
+
+pub fn Draft.electrode(self, which: Electrode) -> Point? {
+  claim (result is none) == @drawing.strokes.is_empty()
+  claim if result is some(spot) { @drawing.has_corner(spot) }
+  claim if @placed(which) is not none { result == @placed(which) }
+  claim if @placed(which) is none and result is some(spot) {
+    every stroke in @drawing.strokes {
+      is_as_far_out(which, spot, stroke.line.from) and is_as_far_out(which, spot, stroke.line.to)
+    }
+  }
+
+  if @placed(which) is some(spot) { return spot }
+  var outermost = try @drawing.strokes.first()?.line.from
+  for stroke in @drawing.strokes {
+    if rank(which, stroke.line.from) < rank(which, outermost) { outermost = stroke.line.from }
+    if rank(which, stroke.line.to) < rank(which, outermost) { outermost = stroke.line.to }
+  }
+
+  outermost
+}
+
+fn rank(which: Electrode, spot: Point) -> Int {
+  from_the_left = spot.x * sheet_size - spot.y
+  if which == :a { from_the_left } else { -from_the_left }
+}
+
+// A is at the leftmost corner, the lowest in a tie. B is at the rightmost, the highest in a tie.
+spec fn is_as_far_out(which: Electrode, spot: Point, other: Point) -> Bool {
+  match which {
+    :a => spot.x < other.x or (spot.x == other.x and spot.y >= other.y)
+    :b => spot.x > other.x or (spot.x == other.x and spot.y <= other.y)
+  }
+}
+
+fn Draft.placed(self, which: Electrode) -> Point? {
+  if which == :a { @placed_a } else { @placed_b }
+}
+
+// Returns false, and does nothing, if there's no corner at `spot`.
+pub fn Draft.place(edit self, which: Electrode, spot: Point) -> ignorable Bool {
+  claim result == @drawing.has_corner(spot) and @drawing == old @drawing
+  claim if result { @placed(which) == spot } else { identical(self, old self) }
+
+  if not @drawing.has_corner(spot) { return false }
+  if which == :a { @placed_a = spot } else { @placed_b = spot }
+  true
+}
+
+// Takes the pen to `spot`, which draws a stroke if it's already down somewhere else.
+pub fn Draft.draw_to(edit self, spot: Point, tint: Tint) {
+  claim if fails { identical(self, old self) } else { @pen == spot }
+
+  if @pen is some(from) and from != spot {
+    @replace_drawing(@drawing.with_stroke(Stroke { line: line(from, spot), tint }))
+  }
+
+  @pen = spot
+}
+
+pub fn Draft.lift_pen(edit self) { @pen = none }
+
+pub fn Draft.erase(edit self, index: Size) {
+  require index < @drawing.strokes.size
+
+  @replace_drawing(@drawing.without(index))
+}
+
+// A placed electrode stays for just as long as its corner does.
+fn Draft.replace_drawing(edit self, take drawing: Drawing) {
+  claim every which: Electrode {
+    stays = old @placed(which) is some(spot) and @drawing.has_corner(spot)
+    @placed(which) == if stays { old @placed(which) } else { none }
+  }
+
+  if @placed_a is some(spot) and not drawing.has_corner(spot) { @placed_a = none }
+  if @placed_b is some(spot) and not drawing.has_corner(spot) { @placed_b = none }
+  @drawing = drawing
+}
+
+// The point that a click stands for: a corner that's near, or else a whole centimeter.
+pub fn Draft.aim(self, pointer: Spot) -> Point {
+  moves.corner_near(@drawing.strokes, pointer) else point(whole(pointer.x), whole(pointer.y))
+}
+
+fn whole(centimeters: F64) -> Int { centimeters.round().to_int_clamped(1, sheet_size - 1) }
+
+// The index of the stroke that the eraser would take.
+pub fn Draft.stroke_near(self, pointer: Spot) -> Size? {
+  nearest = try @drawing.strokes.min_by(it => pointer.distance_to_line(it.line))
+  if pointer.distance_to_line(nearest.line) > eraser_reach { return none }
+  @drawing.strokes.find(nearest)
+}
