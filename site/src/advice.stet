@@ -1,4 +1,5 @@
 // What the page says about the work in hand.
+import ./drawing { Flaw, most_strokes }
 import ./geometry { Line, Point, line }
 import ./moves
 import ./tube { Refusal, Tube, bend_gap }
@@ -48,5 +49,18 @@ pub fn describe_aim(tube: Tube, target: Point, stays_behind: Bool) -> Text {
     some(:front) => "{place}: lit."
     some(:rear) => "{place}: behind."
     none => "{place}: refused."
+  }
+}
+
+// Why a stroke couldn't be drawn.
+pub fn explain_flaw(flaw: Flaw) -> Text {
+  match flaw {
+    :too_close(one, other) => {
+      gap = centimeters(line(one, other).millimeters())
+      "Too tight: the two marked corners would be {gap} apart, and they need {bend_gap} cm."
+    }
+    :in_the_way(_) => "The marked stroke is in the way. Strokes can only meet where both end."
+    :too_many(count) => "That would make {count} strokes, and a sign can have {most_strokes}."
+    :bad_stroke(_) => "A stroke has to join two points on the sheet."
   }
 }

@@ -3,11 +3,13 @@ import widgets/tooltips { Tooltips }
 import ./advice
 import ./bench
 import ./controls { Controls }
-import ./help { Rules }
+import ./easel
+import ./help { DrawingRules, Rules }
 import ./invoice { Invoice }
 import ./shelf { Shelf }
 import ./show
 import ./stage { Stage }
+import ./studio { Studio }
 import ./verdict { Verdict }
 
 var listener = shortcuts.Listener()
@@ -19,31 +21,46 @@ view Page() {
       if @listener.press(event, controls.commands) is some(order) { controls.obey(order) }
     }
   >
-    <title>"{bench.chosen.title} · One Tube Flamingo"</title>
     <header>
       <h1>"One Tube " <em>"Flamingo"</em></h1>
       <p class="muted">"Bend a whole neon sign from a single tube, as cheaply as you can."</p>
     </header>
     <Shelf/>
-    <main>
-      <Advice/>
-      <Stage key={bench.chosen.title}/>
-      <Controls/>
-    </main>
-    <aside>
-      if bench.work.is_finished() and not show.is_watching {
-        <Verdict price={bench.price} par={bench.par}/>
-      }
-      <Invoice
-        title={if show.is_watching { "The master's bill" } else { "Your bill" }}
-        tube={show.on_stage}
-        par={bench.par}
-        best={bench.best?.price}
-      />
-      <Rules/>
-    </aside>
+    if easel.is_open { <Drafting/> } else { <Bending/> }
     <Tooltips/>
   </div>
+}
+
+view Drafting() {
+  <title>"Draw your own · One Tube Flamingo"</title>
+  <main>
+    <p id="advice" role="status" class.refused={easel.rejected is not none}>
+      {easel.rejected.map(it => advice.explain_flaw(it.flaw)) else easel.next_step}
+    </p>
+    <Studio/>
+  </main>
+  <aside><DrawingRules/></aside>
+}
+
+view Bending() {
+  <title>"{bench.chosen.title} · One Tube Flamingo"</title>
+  <main>
+    <Advice/>
+    <Stage key={bench.chosen.title}/>
+    <Controls/>
+  </main>
+  <aside>
+    if bench.work.is_finished() and not show.is_watching {
+      <Verdict price={bench.price} par={bench.par}/>
+    }
+    <Invoice
+      title={if show.is_watching { "The master's bill" } else { "Your bill" }}
+      tube={show.on_stage}
+      par={bench.par}
+      best={bench.best?.price}
+    />
+    <Rules/>
+  </aside>
 }
 
 view Advice() {

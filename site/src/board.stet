@@ -1,7 +1,6 @@
 // The sheet that the player bends the tube on.
 import ./advice
 import ./bench
-import ./design { Design }
 import ./glass { Glass }
 import ./hand
 import ./marks { Fault, Preview, Tip }
@@ -23,8 +22,8 @@ pub view Board() {
     tabindex="0"
     aria-label="The pattern. Aim with the arrow keys, and press Enter to take the tube there."
     on.keydown={take_key(event)}
-    on.pointerdown={if event.button == 0 { hand.press(event.id, on_paper(design, event)) }}
-    on.pointermove={hand.move(event.id, on_paper(design, event))}
+    on.pointerdown={if event.button == 0 { hand.press(event.id, on_paper(design.width, design.height, event)) }}
+    on.pointermove={hand.move(event.id, on_paper(design.width, design.height, event))}
     on.pointerup={hand.release(event.id, is_on_board: is_inside(event))}
     on.pointercancel={hand.let_go()}
     on.pointerleave={hand.leave(event.id)}
@@ -64,9 +63,9 @@ fn take_key(event: KeyEvent) {
   event.prevent_default()
 }
 
-// The design is scaled to fit the element, and centered in it.
-fn on_paper(design: Design, event: PointerEvent) -> Spot {
-  (width, height) = (F64(design.width), F64(design.height))
+// A sheet of this size is scaled to fit the element, and centered in it.
+pub fn on_paper(across: Int, down: Int, event: PointerEvent) -> Spot {
+  (width, height) = (F64(across), F64(down))
   scale = min(event.width / width, event.height / height)
   Spot {
     x: (event.x - event.width / 2.0) / scale + width / 2.0,
@@ -74,6 +73,6 @@ fn on_paper(design: Design, event: PointerEvent) -> Spot {
   }
 }
 
-fn is_inside(event: PointerEvent) -> Bool {
+pub fn is_inside(event: PointerEvent) -> Bool {
   0.0 <= event.x <= event.width and 0.0 <= event.y <= event.height
 }

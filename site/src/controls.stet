@@ -2,6 +2,7 @@
 import icons { Icon }
 import widgets/shortcuts { Command }
 import ./bench
+import ./easel
 import ./show
 
 pub type Order = undo | redo | behind | hint
@@ -24,6 +25,12 @@ fn is_available(order: Order) -> Bool {
 }
 
 pub fn obey(order: Order) {
+  if easel.is_open {
+    if order == :undo { easel.step_back() }
+    if order == :redo { easel.step_forward() }
+    return
+  }
+
   if not is_available(order) { return }
   match order {
     :undo => bench.step_back()

@@ -1,4 +1,5 @@
 // A design is the line drawing that the player is asked to trace.
+import json { Json }
 import ./geometry { Coordinate, Line, Point }
 
 // One tube can glow in several colors, since each part of it has its own phosphor coating.
@@ -11,7 +12,10 @@ pub table Tint | color: Literal {
   violet       | "#ab7bff"
 }
 
+pub Tint is Json
+
 pub data Stroke { line: Line, tint: Tint }
+pub Stroke is Json
 
 // The tube runs from the electrode at `start` to the one at `end`.
 pub data Design {

@@ -1,4 +1,5 @@
 // What's on the drawing sheet, and what a click there means.
+import json { Json }
 import ./design { Stroke, Tint }
 import ./drawing { Drawing, sheet_size }
 import ./geometry { Point, line, point }
@@ -102,8 +103,10 @@ fn Draft.replace_drawing(edit self, take drawing: Drawing) {
 
 // The point that a click stands for: a corner that's near, or else a whole centimeter.
 pub fn Draft.aim(self, pointer: Spot) -> Point {
-  moves.corner_near(@drawing.strokes, pointer) else point(whole(pointer.x), whole(pointer.y))
+  moves.corner_near(@drawing.strokes, pointer) else nearest_point(pointer)
 }
+
+pub fn nearest_point(pointer: Spot) -> Point { point(whole(pointer.x), whole(pointer.y)) }
 
 fn whole(centimeters: F64) -> Int { centimeters.round().to_int_clamped(1, sheet_size - 1) }
 
@@ -112,4 +115,20 @@ pub fn Draft.stroke_near(self, pointer: Spot) -> Size? {
   nearest = try @drawing.strokes.min_by(it => pointer.distance_to_line(it.line))
   if pointer.distance_to_line(nearest.line) > eraser_reach { return none }
   @drawing.strokes.find(nearest)
+}
+
+// What the browser keeps of a draft.
+pub data SavedDraft { strokes: List<Stroke> = [], placed_a: Point? = none, placed_b: Point? = none }
+pub SavedDraft is Json
+
+pub fn Draft.saved(self) -> SavedDraft {
+  SavedDraft { strokes: @drawing.strokes, placed_a: @placed_a, placed_b: @placed_b }
+}
+
+// A save may have been edited, so it has to pass the rules again.
+pub fn SavedDraft.restore(self) -> Draft {
+  var draft = Draft(Drawing(@strokes) catch _ { Drawing.blank() })
+  if @placed_a is some(spot) { draft.place(:a, spot) }
+  if @placed_b is some(spot) { draft.place(:b, spot) }
+  draft
 }

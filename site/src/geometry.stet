@@ -1,15 +1,18 @@
 // Points and straight lines on the pattern paper. Coordinates are whole centimeters, so every
 // question about touching or crossing has an exact answer.
+import json { Json }
 
 pub const largest_coordinate = 200
 
 pub type Coordinate = Int where 0 <= it <= largest_coordinate
 
 pub data Point { x: Coordinate, y: Coordinate }
+pub Point is Json
 
 pub fn point(x: Coordinate, y: Coordinate) -> Point { Point { x, y } }
 
 pub data Line { from: Point, to: Point }
+pub Line is Json
 
 pub fn line(from: Point, to: Point) -> Line { Line { from, to } }
 

@@ -4,6 +4,8 @@ import widgets/dialog { Dialog }
 import widgets/shortcuts
 import ./bill { three_star_margin, two_star_margin }
 import ./controls
+import ./drawing { most_strokes }
+import ./easel
 import ./tube { bend_gap }
 
 pub view Rules() {
@@ -27,6 +29,24 @@ pub view Rules() {
     <button on.click={@is_open = true}><Icon name={icons.book_open}/>"How to play"</button>
   </section>
   if @is_open { <Guide on.close={@is_open = false}/> }
+}
+
+pub view DrawingRules() {
+  <section aria-label="Rules">
+    <Rule text="Corners need {bend_gap} cm between them, or {bend_gap} small squares.">
+      <path class="lit" d="M6 10H20M20 20H34"/>
+      <circle class="alarm" cx="20" cy="10" r="3"/>
+      <circle class="alarm" cx="20" cy="20" r="3"/>
+    </Rule>
+    <Rule text="Strokes that meet are split there. Each piece counts toward the {most_strokes}.">
+      <path class="lit" d="M8 7 32 23M8 23 32 7"/>
+      <circle class="black" cx="20" cy="15" r="1"/>
+    </Rule>
+    <p class="rule muted">
+      "On the sheet, the arrows aim by {easel.stride} cm, or by 1 cm with Shift. "
+      "Enter clicks there, and Escape lifts the pen."
+    </p>
+  </section>
 }
 
 view Rule(text: Str, children: view()) {

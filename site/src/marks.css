@@ -24,5 +24,6 @@
 .fault { stroke: var(--alarm); stroke-linecap: round; }
 .attempt { stroke-width: 0.3; stroke-dasharray: 0.6 0.7; }
 .obstacle { stroke-width: 0.7; }
+.halo { stroke-width: 3.5; opacity: 0.25; }
 .room { fill: var(--alarm); fill-opacity: 0.13; stroke-width: 0.15; }
 .crowded { fill: #fff; stroke-width: 0.4; }

@@ -1,11 +1,12 @@
 // What's drawn over the glass: where the tube can go, and why it couldn't.
 import ./advice { Refused }
+import ./easel { Rejected }
 import ./geometry { Point, line }
 import ./moves
 import ./pattern { Segment }
 import ./tube { Tube, bend_gap }
 
-view Ring(at: Point, radius: F64, ...circle) {<circle cx={at.x} cy={at.y} r={radius} .../>}
+pub view Ring(at: Point, radius: F64, ...circle) {<circle cx={at.x} cy={at.y} r={radius} .../>}
 
 pub view Tip(tube: Tube) {
   for i, corner in moves.next_corners(tube) key i {
@@ -34,11 +35,7 @@ pub view Fault(refused: Refused) {
   <g class="fault">
     <Segment along={refused.attempt} class="attempt"/>
     match refused.reason {
-      :too_close(bend, other) => {
-        <Ring at={other} radius={F64(bend_gap)} class="room"/>
-        <Ring at={other} radius={0.8} class="crowded other-bend"/>
-        <Ring at={bend} radius={0.8} class="crowded new-bend"/>
-      }
+      :too_close(bend, other) => <Crowded bend={bend} other={other}/>
       :runs_into(other) => <Segment along={other} class="obstacle"/>
       :crosses_at(pass) => {
         <Segment along={line(pass.before, pass.at)} class="obstacle"/>
@@ -48,4 +45,25 @@ pub view Fault(refused: Refused) {
       :already_lit | :off_the_drawing | :off_the_sheet => {}
     }
   </g>
+}
+
+// The same marks, for a stroke that couldn't be drawn.
+pub view Rejection(rejected: Rejected) {
+  <g class="fault">
+    <Segment along={rejected.attempt} class="attempt"/>
+    match rejected.flaw {
+      :too_close(one, other) => <Crowded bend={other} other={one}/>
+      :in_the_way(stroke) => {
+        <Segment along={stroke} class="halo"/>
+        <Segment along={stroke} class="obstacle"/>
+      }
+      :bad_stroke(_) | :too_many(_) => {}
+    }
+  </g>
+}
+
+view Crowded(bend: Point, other: Point) {
+  <Ring at={other} radius={F64(bend_gap)} class="room"/>
+  <Ring at={other} radius={0.8} class="crowded other-bend"/>
+  <Ring at={bend} radius={0.8} class="crowded new-bend"/>
 }

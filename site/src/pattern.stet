@@ -42,7 +42,7 @@ pub view Electrodes(design: Design) {
   <Electrode spot={design.end} letter="B"/>
 }
 
-view Electrode(spot: Point, letter: Str) {
+pub view Electrode(spot: Point, letter: Str) {
   <g class="electrode" transform="translate({spot.x} {spot.y})">
     <circle r="1.55"/>
     <text y="0.68">{letter}</text>

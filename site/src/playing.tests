@@ -48,3 +48,25 @@ pub const nearly_a_flamingo = """
   29,35 36,45 36,57 50,54 42,45 29,62 30,58 36,57 36,69 16,69 21,67 26,69 31,67 36,69 41,67 46,69
   51,67
   """
+
+// Draws a path such as "10,10 30,15; 20,5 20,30" on the sheet. A semicolon lifts the pen.
+pub fn draw_along(tab: BrowserTab, path: Str) {
+  for i, part in path.split(';').list() {
+    if i > 0 { tab.click("Lift pen") }
+    for spot in points(part) {
+      tab.point_at(css("#sheet"), F64(spot.x), F64(spot.y))
+      tab.pointer_down()
+      tab.pointer_up()
+    }
+  }
+}
+
+pub fn strokes_drawn(tab: BrowserTab) -> Int { tab.count(css("#sheet .stroke")) }
+
+// Where electrodes A and B are shown, as in "10 40, 40 10".
+pub fn electrodes(tab: BrowserTab) -> Text {
+  ["A", "B"].map(letter => {
+    place = tab.attribute(css(".electrode", text: letter), "transform") else ""
+    place.replace("translate(", "").replace(")", "")
+  }).join(", ")
+}

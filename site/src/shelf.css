@@ -19,6 +19,8 @@ svg { grid-row: span 2; width: 4.6rem; height: 4.6rem; stroke-width: 1.4; stroke
 
 .name { align-self: end; font-weight: 600; }
 
+.draw { display: flex; align-items: center; justify-content: center; font-weight: 600; }
+
 form {
   display: grid;
   gap: 0.5rem;
@@ -39,6 +41,8 @@ input { width: 100%; text-transform: uppercase; }
     line-height: 1.2;
   }
   svg { grid-row: auto; width: 2.4rem; height: 2.4rem; stroke-width: 2.2; }
+
+  .draw { grid-column: 1 / -1; padding: 0.5rem; font-size: inherit; }
 
   form {
     grid-column: 1 / -1;

@@ -1,7 +1,9 @@
 // The pictures to choose from, and the form for words of your own.
+import icons { Icon }
 import router
 import ./bench
 import ./design { Design }
+import ./easel
 import ./lettering
 import ./pattern { Segment }
 import ./pictures { Picture }
@@ -12,7 +14,7 @@ pub view Shelf() {
     for picture in Picture.all {
       <a
         href="/?sign={picture.name}"
-        aria-current={if bench.chosen.title == picture.title { "page" }}
+        aria-current={if bench.chosen.title == picture.title and not easel.is_open { "page" }}
       >
         <Thumbnail design={picture.design()}/>
         <span class="name">{picture.title}</span>
@@ -20,6 +22,9 @@ pub view Shelf() {
       </a>
     }
     <WordForm/>
+    <a class="draw" href="/?sheet" aria-current={if easel.is_open { "page" }}>
+      <Icon name={icons.pencil}/>"Draw your own"
+    </a>
   </nav>
 }
 

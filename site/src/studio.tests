@@ -1,0 +1,149 @@
+import json
+import test_tabs { BrowserTab, css, open_blank_tab, open_tab }
+import ./playing { advice_text, draw_along, drawn, electrodes, layers, strokes_drawn }
+import ./samples { dashes, sketched, star_path, zed_path }
+
+with test_tabs
+
+const ends = "x1 y1 x2 y2"
+
+// How many strokes end at a point.
+fn meeting_at(tab: BrowserTab, x: Int, y: Int) -> Int {
+  tab.count(css(".stroke[x1='{x}'][y1='{y}'], .stroke[x2='{x}'][y2='{y}']"))
+}
+
+test "a drawing and its electrodes survive a reload, with the pen lifted" {
+  tab = open_tab("/")
+  tab.click("Draw your own")
+  expect tab.texts(css("[aria-current]")) == ["Draw your own"]
+  draw_along(tab, zed_path)
+  expect strokes_drawn(tab) == 3 and electrodes(tab) == "10 40, 40 10"
+  expect drawn(tab, ".pen") == "40,40"
+
+  tab.click("Place A")
+  draw_along(tab, "25,10 11,11")
+  tab.click("green")
+  draw_along(tab, "60,60 70,60")
+  tab.reload()
+  expect strokes_drawn(tab) == 4 and electrodes(tab) == "10 10, 70 60"
+  expect drawn(tab, ".stroke[x1='60']", names: "stroke") == "#35d97a"
+  expect tab.count(css(".pen")) == 0
+}
+
+test "a stroke that splits another is one step of Undo, and so are Clear and Erase" {
+  tab = open_tab("/?sheet")
+  draw_along(tab, "10,10 30,15; 20,5 20,30")
+  expect strokes_drawn(tab) == 4 and meeting_at(tab, 20, 13) == 4
+  tab.click("Undo")
+  expect drawn(tab, ".stroke", names: ends) == "10,10,30,15" and drawn(tab, ".pen") == "20,5"
+  tab.press("ctrl+shift+z")
+  tab.click("Clear")
+  expect strokes_drawn(tab) == 0
+  tab.press("ctrl+z")
+  expect strokes_drawn(tab) == 4
+
+  tab.click("Clear")
+  draw_along(tab, "10,10 40,21; 25,30 25,16")
+  expect meeting_at(tab, 25, 16) == 3
+  tab.click("Erase")
+  draw_along(tab, "60,60 25,24")
+  expect strokes_drawn(tab) == 2 and meeting_at(tab, 25, 16) == 2
+  for left in [3, 1, 0, 4] {
+    tab.click("Undo")
+    expect strokes_drawn(tab) == left and tab.count(css(".pen")) == 0
+  }
+}
+
+test "a refused stroke is explained and marked, and leaves the drawing and the pen" {
+  tab = open_tab("/?sheet")
+  draw_along(tab, "10,10 40,10; 12,4 12,20")
+  expect advice_text(tab).ends_with("corners would be 2.0 cm apart, and they need 3 cm.")
+  expect drawn(tab, ".other-bend") == "10,10" and drawn(tab, ".new-bend") == "12,10"
+  expect strokes_drawn(tab) == 1 and drawn(tab, ".pen") == "12,4"
+
+  draw_along(tab, "; 20,10 50,10")
+  expect advice_text(tab).starts_with("The marked stroke is in the way.")
+  expect drawn(tab, ".obstacle", names: ends) == "10,10,40,10" and strokes_drawn(tab) == 1
+  draw_along(tab, "20,30")
+  expect strokes_drawn(tab) == 3 and tab.count(css(".fault")) == 0
+}
+
+test "on a sheet with 78 strokes, one that crosses another is refused" {
+  tab = open_tab("/?sheet")
+  full = draft.Draft(sketched("{dashes(77)}; 10,76 40,76"))
+  tab.store(:local, "draft", json.encode(full.saved()))
+  draw_along(tab, "20,73 20,79")
+  expect advice_text(tab) == "That would make 81 strokes, and a sign can have 80."
+  expect strokes_drawn(tab) == 78
+}
+
+test "the keyboard alone can draw, lift the pen, place an electrode and erase" {
+  tab = open_tab("/?sheet")
+  tab.focus(css("#sheet"))
+  for key in "left enter up up shift+right space escape right enter down enter".words() {
+    tab.press(key)
+  }
+
+  expect meeting_at(tab, 35, 40) == 1 and meeting_at(tab, 36, 30) == 1 and strokes_drawn(tab) == 2
+  expect tab.texts(css("#aim")) == ["41 across, 35 down: a corner."]
+  tab.press_in("Place A", "enter")
+  tab.press_in(css("#sheet"), "enter")
+  expect electrodes(tab) == "41 35, 41 30"
+
+  tab.press_in("Erase", "enter")
+  tab.press_in(css("#sheet"), "left")
+  expect tab.texts(css("#aim")) == ["The stroke from 35 across, 40 down to 36 across, 30 down."]
+  tab.press("enter")
+  expect drawn(tab, ".stroke", names: ends) == "41,30,41,35"
+}
+
+test "on a phone, the sheet and its tools fit, and a tap draws but a pinch doesn't" {
+  tab = open_blank_tab()
+  tab.add_touch_screen()
+  tab.resize(390, 800)
+  tab.visit("/?sheet")
+  sheet = css("#sheet")
+  tab.finger_down(sheet, 40.0, 10.0, finger: 3)
+  tab.cancel_touch()
+  for (x, y) in [(1.0, 1.0), (79.0, 79.0)] {
+    tab.finger_down(sheet, x, y)
+    tab.finger_up()
+  }
+
+  tab.finger_down(sheet, 60.0, 10.0)
+  tab.finger_down(sheet, 10.0, 60.0, finger: 2)
+  tab.finger_up(finger: 2)
+  tab.finger_up()
+  expect drawn(tab, ".stroke", names: ends) == "1,1,79,79"
+  expect not tab.overflows_horizontally(css("html"))
+  for box in tab.bounding_boxes(css("#sheet, button, input")) {
+    expect box.x >= 0.0 and box.x + box.width <= 390.0
+  }
+}
+
+test "keys on the sheet don't reach the tube" {
+  tab = open_tab("/")
+  tab.click("Hint")
+  tab.click("Draw your own")
+  for key in ["ctrl+z", "h", "h"] { tab.press(key) }
+  tab.back()
+  expect layers(tab).0 + layers(tab).1 == 1
+}
+
+test "two tabs draw on one sheet, and Undo can't erase the other's work" {
+  (first, second) = (open_tab("/?sheet"), open_tab("/?sheet"))
+  draw_along(first, "10,10 30,10")
+  draw_along(second, "10,20 30,20")
+  expect strokes_drawn(first) == 2 and strokes_drawn(second) == 2 and first.is_disabled("Undo")
+}
+
+test "a saved drawing that's damaged gives a clear sheet" {
+  tab = open_tab("/?sheet")
+  text = json.encode(draft.Draft(sketched(star_path)).saved())
+  tab.store(:local, "draft", text)
+  tab.reload()
+  expect strokes_drawn(tab) == 15
+  tab.store(:local, "draft", each(text[..40], text.replace("69", "80"), text.replace("58", "23")))
+  tab.reload()
+  expect strokes_drawn(tab) == 0
+}
