@@ -1,6 +1,9 @@
 // Small designs and tubes that several tests use.
+import codec
 import ./design { Design, Tint, draw, points }
+import ./draft { Draft }
 import ./drawing { Drawing }
+import ./drawn { Drawn }
 import ./geometry { collide, point }
 import ./tube { Layer, Tube, are_close }
 
@@ -58,4 +61,17 @@ pub fn dashes(count: Int) -> Text {
     (x, y) = (4 + 9 * (i % 8), 4 + 7 * (i / 8))
     "{x},{y} {x + 4},{y + 2}"
   }).join("; ")
+}
+
+// A drawn sign with its electrodes in their usual places.
+pub fn drawn_sign(path: Str, name: Str, tint: Tint = :pink) -> Drawn {
+  Drawn.from_sheet(Draft(sketched(path, tint: tint)), name)
+}
+
+// The code for any strokes, written by hand. The electrodes are a path too.
+pub fn forged(path: Str, electrodes: Str, name: Str = "Fake") -> Text {
+  strokes = draw(:pink, path)
+  ends = points(electrodes) + strokes.flat_map(it => [it.line.from, it.line.to].list())
+  numbers = [strokes.size].list() + ends.flat_map(it => [it.x, it.y].list()) + strokes.map(_ => 0)
+  codec.base64_url(concat([numbers.map(it => u8(it)), name])) + ".end"
 }

@@ -1,0 +1,95 @@
+// A drawing with a name and its electrodes, which is all that a drawn sign's address holds.
+import unicode
+import ./design { Design, Stroke }
+import ./draft { Draft }
+import ./drawing { Drawing, sheet_size }
+import ./geometry { Line, Point }
+
+pub const longest_name = 20
+
+pub type Unplayable =
+  | unreadable
+  | breaks_a_rule(drawing.Flaw)
+  | no_strokes
+  | bad_name
+  | electrode_adrift
+  | electrodes_together
+  | master_stumped
+
+pub type Drawn {
+  pub readonly name: Text,
+  pub readonly drawing: Drawing,
+  pub readonly start: Point,
+  pub readonly end: Point,
+}
+  claim is_name(@name)
+  claim @drawing.has_corner(@start) and @drawing.has_corner(@end) and @start != @end
+  // The master's search depends on the order of the strokes, so a sign has just one.
+  claim is_in_order(@drawing.strokes)
+
+// No field can hold a line break, but an address could.
+fn is_name(name: Str) -> Bool {
+  unicode.trim(name) == name
+    and 1 <= unicode.grapheme_count(name) <= longest_name
+    and not name.has('\n')
+    and not name.has('\r')
+}
+
+// Each stroke runs from left to right, or else downward, and they're sorted by their ends.
+fn is_in_order(strokes: [Stroke]) -> Bool {
+  for i, stroke in strokes {
+    if not runs_forward(stroke.line) { return false }
+    if i > 0 and rank(strokes[i - 1].line) >= rank(stroke.line) { return false }
+  }
+
+  true
+}
+
+fn runs_forward(line: Line) -> Bool { place(line.from) < place(line.to) }
+
+fn rank(line: Line) -> Int { 65536 * place(line.from) + place(line.to) }
+
+fn place(spot: Point) -> Int { 256 * spot.x + spot.y }
+
+// Takes the parts just as they are, or fails with what's wrong.
+pub fn Drawn.new(take name: Text, take drawing: Drawing, start: Point, end: Point) -> Drawn {
+  claim if succeeds {
+    result.name == old name
+      and result.drawing == old drawing
+      and (result.start, result.end) == (start, end)
+  }
+
+  if drawing.strokes.is_empty() { fail Unplayable.no_strokes }
+  if not is_name(name) { fail Unplayable.bad_name }
+  if not drawing.has_corner(start) or not drawing.has_corner(end) {
+    fail Unplayable.electrode_adrift
+  }
+
+  if start == end { fail Unplayable.electrodes_together }
+  if not is_in_order(drawing.strokes) { fail Unplayable.unreadable }
+  Drawn { name, drawing, start, end }
+}
+
+pub fn Drawn.from_sheet(sheet: Draft, typed_name: Str) -> Drawn {
+  (some(start), some(end)) =
+    (sheet.electrode(:a), sheet.electrode(:b)) else fail Unplayable.no_strokes
+  forward = sheet.drawing.strokes.map(it => {
+    if runs_forward(it.line) { it } else { Stroke { ..it, line: it.line.reversed() } }
+  })
+
+  drawing = Drawing(forward.sorted_by(it => rank(it.line))) catch _ {
+    panic("the rules depend on the order of the strokes")
+  }
+
+  Drawn(unicode.trim(typed_name), drawing, start, end)
+}
+
+pub fn Drawn.design(self) -> Design {
+  Design {
+    width: sheet_size,
+    height: sheet_size,
+    strokes: @drawing.strokes,
+    start: @start,
+    end: @end,
+  }
+}
