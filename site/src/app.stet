@@ -6,6 +6,7 @@ import ./controls { Controls }
 import ./easel
 import ./help { DrawingRules, Rules }
 import ./invoice { Invoice }
+import ./naming { Naming }
 import ./shelf { Shelf }
 import ./show
 import ./stage { Stage }
@@ -39,14 +40,14 @@ view Drafting() {
     </p>
     <Studio/>
   </main>
-  <aside><DrawingRules/></aside>
+  <aside><Naming/><DrawingRules/></aside>
 }
 
 view Bending() {
   <title>"{bench.chosen.title} · One Tube Flamingo"</title>
   <main>
     <Advice/>
-    <Stage key={bench.chosen.title}/>
+    <Stage key={bench.chosen.key}/>
     <Controls/>
   </main>
   <aside>

@@ -14,16 +14,23 @@ import ./saved { Job, Jobs }
 import ./sign
 import ./tube { Tube }
 
-live asked_for = sign.from_address(router.query("sign") else "", router.query("words") else "")
+live opened = sign.from_address(
+  router.query("sign") else "",
+  router.query("words") else "",
+  router.query("drawn"),
+)
+
+live asked_for = @opened.0
+pub live link_problem = @opened.1
 
 // This trails the address, so that it changes at the same moment as the tube.
 pub var chosen = @asked_for
 
 live jobs = storage.slot("jobs", Jobs {}, from_text: saved.read_jobs, on.outside_change: load())
-live job = @jobs.value.by_title.get(@chosen.title) else Job {}
+live job = @jobs.value.by_title.get(@chosen.key) else Job {}
 
 // The master's own tube for this design, and its price.
-pub live model = master.finish(Tube(@chosen.design))
+pub live model = @chosen.model
 pub live par = price_of(@model)
 
 pub live best = @job.score(@chosen.design, @par)
@@ -62,8 +69,8 @@ fn load() {
 }
 
 fn save() {
-  (title, tube) = (@chosen.title, @work)
-  @jobs.change(it => it.by_title.get_or_insert(title, Job {}).note(tube))
+  (key, tube) = (@chosen.key, @work)
+  @jobs.change(it => it.by_title.get_or_insert(key, Job {}).note(tube))
 }
 
 // These are worked out as the page is built, so that the shelf's stars don't wait for the master.

@@ -1,5 +1,5 @@
 import test_tabs { BrowserTab, css, open_tab, wait }
-import ./playing { click_along, drawn, layers, move_by, nearly_a_flamingo }
+import ./playing { click_along, drawn, layers, move_by, nearly_a_flamingo, prices }
 
 with test_tabs
 
@@ -73,9 +73,6 @@ fn make_a_dear_n(tab: BrowserTab) {
   tab.click("Go behind")
   click_along(tab, "6,6 6,22 16,22 6,6 16,22 16,6")
 }
-
-// The total, the master's price and any best price.
-fn prices(tab: BrowserTab) -> List<Text> { tab.texts(css("#bill dd"))[2..].list() }
 
 fn award(tab: BrowserTab) -> Text? { tab.attribute(css(".award"), "aria-label") }
 

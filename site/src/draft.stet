@@ -17,11 +17,14 @@ pub type Draft {
   pub readonly pen: Point? = none,
   pub readonly placed_a: Point? = none,
   pub readonly placed_b: Point? = none,
+  pub name: Text = "",
 }
   claim if @placed_a is some(spot) { @drawing.has_corner(spot) }
   claim if @placed_b is some(spot) { @drawing.has_corner(spot) }
 
-pub fn Draft.new(take drawing: Drawing = Drawing.blank()) -> Draft { Draft { drawing } }
+pub fn Draft.new(take drawing: Drawing = Drawing.blank(), take name: Text = "") -> Draft {
+  Draft { drawing, name }
+}
 
 pub fn Draft.electrode(self, which: Electrode) -> Point? {
   claim (result is none) == @drawing.strokes.is_empty()
@@ -118,16 +121,16 @@ pub fn Draft.stroke_near(self, pointer: Spot) -> Size? {
 }
 
 // What the browser keeps of a draft.
-pub data SavedDraft { strokes: List<Stroke> = [], placed_a: Point? = none, placed_b: Point? = none }
+pub data SavedDraft { strokes: List<Stroke> = [], placed_a: Point? = none, placed_b: Point? = none, name: Text = "" }
 pub SavedDraft is Json
 
 pub fn Draft.saved(self) -> SavedDraft {
-  SavedDraft { strokes: @drawing.strokes, placed_a: @placed_a, placed_b: @placed_b }
+  SavedDraft { strokes: @drawing.strokes, placed_a: @placed_a, placed_b: @placed_b, name: @name }
 }
 
 // A save may have been edited, so it has to pass the rules again.
 pub fn SavedDraft.restore(self) -> Draft {
-  var draft = Draft(Drawing(@strokes) catch _ { Drawing.blank() })
+  var draft = Draft(Drawing(@strokes) catch _ { Drawing.blank() }, name: @name)
   if @placed_a is some(spot) { draft.place(:a, spot) }
   if @placed_b is some(spot) { draft.place(:b, spot) }
   draft

@@ -2,8 +2,9 @@
 import unicode
 import ./design { Design, Stroke }
 import ./draft { Draft }
-import ./drawing { Drawing, sheet_size }
+import ./drawing { Drawing, most_strokes, sheet_size }
 import ./geometry { Line, Point }
+import ./tube { bend_gap }
 
 pub const longest_name = 20
 
@@ -15,6 +16,21 @@ pub type Unplayable =
   | electrode_adrift
   | electrodes_together
   | master_stumped
+
+pub fn Unplayable.explanation(self) -> Text {
+  match self {
+    :unreadable => "It's cut short, or can't be read."
+    :breaks_a_rule(:too_close(_, _)) => "Two of its corners are under {bend_gap} cm apart."
+    :breaks_a_rule(:in_the_way(_)) => "Two of its strokes cross or touch without a corner."
+    :breaks_a_rule(:too_many(_)) => "It has more than {most_strokes} strokes."
+    :breaks_a_rule(:bad_stroke(_)) => "One of its strokes is off the sheet, or has no length."
+    :no_strokes => "A sign needs at least one stroke."
+    :bad_name => "A sign needs a name of 1 to {longest_name} characters."
+    :electrode_adrift => "A and B have to be on corners."
+    :electrodes_together => "A and B have to be on different corners."
+    :master_stumped => "The master can't finish this drawing with one tube."
+  }
+}
 
 pub type Drawn {
   pub readonly name: Text,
@@ -70,7 +86,7 @@ pub fn Drawn.new(take name: Text, take drawing: Drawing, start: Point, end: Poin
   Drawn { name, drawing, start, end }
 }
 
-pub fn Drawn.from_sheet(sheet: Draft, typed_name: Str) -> Drawn {
+pub fn Drawn.from_sheet(sheet: Draft) -> Drawn {
   (some(start), some(end)) =
     (sheet.electrode(:a), sheet.electrode(:b)) else fail Unplayable.no_strokes
   forward = sheet.drawing.strokes.map(it => {
@@ -81,7 +97,7 @@ pub fn Drawn.from_sheet(sheet: Draft, typed_name: Str) -> Drawn {
     panic("the rules depend on the order of the strokes")
   }
 
-  Drawn(unicode.trim(typed_name), drawing, start, end)
+  Drawn(unicode.trim(sheet.name), drawing, start, end)
 }
 
 pub fn Drawn.design(self) -> Design {

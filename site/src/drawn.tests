@@ -2,7 +2,7 @@ import ./design { draw, points }
 import ./geometry { point }
 import ./samples { sketched, zed_path }
 
-fn named(name: Str) -> Text { Drawn.from_sheet(Draft(sketched(zed_path)), name).name }
+fn named(name: Str) -> Text { Drawn.from_sheet(Draft(sketched(zed_path), name: name)).name }
 
 test "a name is trimmed, and has from 1 to 20 characters of any size" {
   expect named("\u{a0} Zed\u{3000}") == "Zed"
@@ -15,15 +15,15 @@ test "a name is trimmed, and has from 1 to 20 characters of any size" {
 }
 
 test "a sign needs a stroke, and its electrodes on different corners" {
-  expect Drawn.from_sheet(Draft(), "Zed") fails :no_strokes
-  var sheet = Draft(sketched(zed_path))
+  expect Drawn.from_sheet(Draft(name: "Zed")) fails :no_strokes
+  var sheet = Draft(sketched(zed_path), name: "Zed")
   sheet.place(:a, point(40, 10))
-  expect Drawn.from_sheet(sheet, "Zed") fails :electrodes_together
+  expect Drawn.from_sheet(sheet) fails :electrodes_together
 }
 
 test "the order and direction of drawing are forgotten, and the colors aren't" {
   drawing = sketched("40,40 10,40 40,10").with_stroke(draw(:blue, "40,10 10,10")[0])
-  sign = Drawn.from_sheet(Draft(drawing), "Zed")
+  sign = Drawn.from_sheet(Draft(drawing, name: "Zed"))
   expect sign.drawing.strokes
     == draw(:blue, "10,10 40,10") + draw(:pink, "10,40 40,10; 10,40 40,40")
   expect [sign.start, sign.end] == points("10,40 40,10")

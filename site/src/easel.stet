@@ -5,8 +5,10 @@ import extra/undo
 import ./design { Tint }
 import ./draft { Draft, Electrode, SavedDraft }
 import ./drawing { Flaw, sheet_size }
+import ./drawn { Drawn, Unplayable }
 import ./geometry { Line, line, point }
 import ./moves { Direction }
+import ./sign
 import ./spot { Spot }
 
 // How far an arrow key moves the aim, in centimeters. That's one of the paper's large squares.
@@ -30,6 +32,7 @@ pub var history = undo.History<Draft>.new()
 pub var tool = Tool.pen
 pub var tint = Tint.pink
 pub var rejected: Rejected? = none
+pub var unplayable: Unplayable? = none
 
 pub live next_step = match @tool {
   :pen if @sheet.pen is none => "Click to put the pen down."
@@ -47,13 +50,14 @@ task start_afresh_on_opening {
 
   take_tool(:pen)
   lift_pen()
+  clear_marks()
   @pointer = none
 }
 
 fn load() {
   @sheet = @kept.value.restore()
   @history.clear()
-  @rejected = none
+  clear_marks()
 }
 
 pub fn take_tool(tool: Tool) {
@@ -101,16 +105,40 @@ pub fn click(at: Spot) {
 }
 
 pub fn clear() {
-  change_to(Draft())
+  change_to(Draft(name: @sheet.name))
   @tool = :pen
 }
 
+pub fn rename(name: Str) {
+  @sheet.name = name
+  after_change()
+}
+
+// Opens the drawing as a sign, or else says why it can't be one.
+pub fn play() {
+  {
+    drawn = Drawn.from_sheet(@sheet)
+    _ = sign.of_drawn(drawn)
+    router.push(sign.address_of(drawn))
+  } catch reason {
+    @unplayable = reason
+  }
+}
+
 pub fn step_back() {
-  if @history.undo(edit @sheet) { after_change() }
+  before = copy @sheet
+  if @history.undo(edit @sheet) { after_step(before) }
 }
 
 pub fn step_forward() {
-  if @history.redo(edit @sheet) { after_change() }
+  before = copy @sheet
+  if @history.redo(edit @sheet) { after_step(before) }
+}
+
+// Typing isn't a step, so Undo leaves the name alone.
+fn after_step(before: Draft) {
+  @sheet.name = before.name
+  after_change()
 }
 
 // Just moving the pen isn't a step of Undo.
@@ -122,6 +150,11 @@ fn change_to(take next: Draft) {
 
 fn after_change() {
   if @tool != :pen { lift_pen() }
-  @rejected = none
+  clear_marks()
   @kept.set(@sheet.saved())
+}
+
+fn clear_marks() {
+  @rejected = none
+  @unplayable = none
 }

@@ -4,7 +4,7 @@ import ./samples { dashes, drawn_sign, forged, sketched, star_path, zed_path }
 
 test "a link that has been sent still opens its sign, in each color" {
   strokes = Tint.all.flat_map(it => draw(it, "{10 + 5 * Int(it)},10 {10 + 5 * Int(it)},20"))
-  sign = Drawn.from_sheet(Draft(Drawing(strokes)), "Zoë")
+  sign = Drawn.from_sheet(Draft(Drawing(strokes), name: "Zoë"))
   code = "BgoUIwoKCgoUDwoPFBQKFBQZChkUHgoeFCMKIxQAAQIDBAVab8Or.end"
   expect write(sign) == code and read(code) == sign
   expect Tint.all.map(it => it.name).join(" ") == "pink red amber green blue violet"
@@ -50,8 +50,8 @@ test "a sign's key is its strokes and electrodes, and nothing else" {
   expect key(drawn_sign("40,40 10,40; 10,10 40,10 10,40", "Flamingo", tint: :blue)) == zed
   expect key(drawn_sign("{zed_path} 40,60", "Zed")) != zed
 
-  var swapped = Draft(sketched(zed_path))
+  var swapped = Draft(sketched(zed_path), name: "Zed")
   swapped.place(:a, point(40, 10))
   swapped.place(:b, point(10, 40))
-  expect key(Drawn.from_sheet(swapped, "Zed")) != zed
+  expect key(Drawn.from_sheet(swapped)) != zed
 }

@@ -1,6 +1,9 @@
 // Steps and questions that the page tests share.
+import json
 import test_tabs { BrowserTab, css }
 import ./design { points }
+import ./draft { Draft }
+import ./samples { sketched, zed_path }
 
 // Moves the pointer through each point of a path such as "10,14 15,9".
 pub fn point_along(tab: BrowserTab, path: Str) {
@@ -70,3 +73,31 @@ pub fn electrodes(tab: BrowserTab) -> Text {
     place.replace("translate(", "").replace(")", "")
   }).join(", ")
 }
+
+// Puts a drawing on the sheet by way of its save, which is quicker than clicking.
+pub fn lay_out(tab: BrowserTab, path: Str) {
+  tab.store(:local, "draft", json.encode(Draft(sketched(path)).saved()))
+}
+
+pub fn play_as(tab: BrowserTab, name: Str) {
+  tab.type("Name", name)
+  tab.click("Play it")
+}
+
+// Draws a Z from its top left to its bottom right, and opens it.
+pub fn draw_zed(tab: BrowserTab) {
+  tab.click("Draw your own")
+  draw_along(tab, zed_path)
+  place_on_zed(tab)
+  play_as(tab, "Zed")
+}
+
+pub fn place_on_zed(tab: BrowserTab) {
+  tab.click("Place A")
+  draw_along(tab, "10,10")
+  tab.click("Place B")
+  draw_along(tab, "40,40")
+}
+
+// The total, the master's price and any best price.
+pub fn prices(tab: BrowserTab) -> List<Text> { tab.texts(css("#bill dd"))[2..].list() }

@@ -65,7 +65,7 @@ pub fn dashes(count: Int) -> Text {
 
 // A drawn sign with its electrodes in their usual places.
 pub fn drawn_sign(path: Str, name: Str, tint: Tint = :pink) -> Drawn {
-  Drawn.from_sheet(Draft(sketched(path, tint: tint)), name)
+  Drawn.from_sheet(Draft(sketched(path, tint: tint), name: name))
 }
 
 // The code for any strokes, written by hand. The electrodes are a path too.
@@ -74,4 +74,12 @@ pub fn forged(path: Str, electrodes: Str, name: Str = "Fake") -> Text {
   ends = points(electrodes) + strokes.flat_map(it => [it.line.from, it.line.to].list())
   numbers = [strokes.size].list() + ends.flat_map(it => [it.x, it.y].list()) + strokes.map(_ => 0)
   codec.base64_url(concat([numbers.map(it => u8(it)), name])) + ".end"
+}
+
+// Evenly spaced spokes of about 30 cm, from the middle of the sheet.
+pub fn sun(spokes: Int) -> Text {
+  List.filled_by(spokes, i => {
+    angle = 6.2832 * F64(i) / F64(spokes)
+    "40,40 {(40.0 + 30.0 * angle.cos()).to_fixed(0)},{(40.0 + 30.0 * angle.sin()).to_fixed(0)}"
+  }).join("; ")
 }

@@ -21,7 +21,7 @@ pub Best is Json
 pub data Job { stops: List<Stop> = [], best: Best? = none, best_stops: List<Stop>? = none }
 pub Job is Json
 
-// Jobs are found by their sign's title.
+// Jobs are found by their sign's key, which is the title of a picture or of words.
 pub data Jobs { by_title: Map<Text, Job> = Map() }
 pub Jobs is Json
 

@@ -50,5 +50,5 @@ input { width: 100%; text-transform: uppercase; }
     padding: 0.4rem 0.4rem 0.4rem 0.75rem;
   }
   label { display: flex; align-items: center; gap: 0.6rem; white-space: nowrap; }
-  small { grid-column: 1 / -1; }
+  small, .alert { grid-column: 1 / -1; }
 }

@@ -11,10 +11,13 @@ import ./stars { Stars }
 
 pub view Shelf() {
   <nav aria-label="Signs">
+    if bench.link_problem is some(reason) {
+      <p class="alert danger" role="alert">"That link's sign can't be opened. {reason.explanation()}"</p>
+    }
     for picture in Picture.all {
       <a
         href="/?sign={picture.name}"
-        aria-current={if bench.chosen.title == picture.title and not easel.is_open { "page" }}
+        aria-current={if bench.chosen.key == picture.title and not easel.is_open { "page" }}
       >
         <Thumbnail design={picture.design()}/>
         <span class="name">{picture.title}</span>

@@ -1,5 +1,6 @@
 // The middle of the page, where a sign is bent and then lit.
 import icons { Icon }
+import ./bench
 import ./board { Board, Sheet }
 import ./neon { Neon }
 import ./pattern { Electrodes }
@@ -16,7 +17,9 @@ pub view Stage() {
     } else if show.is_watching {
       <Exhibit tube={show.on_stage}/>
     } else {
-      <SlidingBoard width={show.on_stage.design.width}/>
+      // A drawn sign is shown whole, as a picture is.
+      is_drawn = bench.chosen.drawn is not none
+      <SlidingBoard width={if is_drawn { widest_on_a_phone } else { show.on_stage.design.width }}/>
     }
   </div>
 }

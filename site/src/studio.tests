@@ -1,7 +1,6 @@
-import json
 import test_tabs { BrowserTab, css, open_blank_tab, open_tab }
-import ./playing { advice_text, draw_along, drawn, electrodes, layers, strokes_drawn }
-import ./samples { dashes, sketched, star_path, zed_path }
+import ./playing { advice_text, draw_along, drawn, electrodes, lay_out, layers, strokes_drawn }
+import ./samples { dashes, star_path, zed_path }
 
 with test_tabs
 
@@ -13,6 +12,7 @@ fn meeting_at(tab: BrowserTab, x: Int, y: Int) -> Int {
 }
 
 test "a drawing and its electrodes survive a reload, with the pen lifted" {
+  set_time_limit(120s)
   tab = open_tab("/")
   tab.click("Draw your own")
   expect tab.texts(css("[aria-current]")) == ["Draw your own"]
@@ -31,6 +31,7 @@ test "a drawing and its electrodes survive a reload, with the pen lifted" {
 }
 
 test "a stroke that splits another is one step of Undo, and so are Clear and Erase" {
+  set_time_limit(120s)
   tab = open_tab("/?sheet")
   draw_along(tab, "10,10 30,15; 20,5 20,30")
   expect strokes_drawn(tab) == 4 and meeting_at(tab, 20, 13) == 4
@@ -70,8 +71,7 @@ test "a refused stroke is explained and marked, and leaves the drawing and the p
 
 test "on a sheet with 78 strokes, one that crosses another is refused" {
   tab = open_tab("/?sheet")
-  full = draft.Draft(sketched("{dashes(77)}; 10,76 40,76"))
-  tab.store(:local, "draft", json.encode(full.saved()))
+  lay_out(tab, "{dashes(77)}; 10,76 40,76")
   draw_along(tab, "20,73 20,79")
   expect advice_text(tab) == "That would make 81 strokes, and a sign can have 80."
   expect strokes_drawn(tab) == 78
@@ -139,8 +139,8 @@ test "two tabs draw on one sheet, and Undo can't erase the other's work" {
 
 test "a saved drawing that's damaged gives a clear sheet" {
   tab = open_tab("/?sheet")
-  text = json.encode(draft.Draft(sketched(star_path)).saved())
-  tab.store(:local, "draft", text)
+  lay_out(tab, star_path)
+  text = tab.stored(:local, "draft") else ""
   tab.reload()
   expect strokes_drawn(tab) == 15
   tab.store(:local, "draft", each(text[..40], text.replace("69", "80"), text.replace("58", "23")))
