@@ -3,7 +3,7 @@ import router
 import storage
 import extra/undo
 import ./advice { Refused }
-import ./bill { Bill, Rating }
+import ./bill { Bill, Rating, price_of }
 import ./geometry { Point, line }
 import ./hint { hint_for }
 import ./jumps { is_mid_jump }
@@ -27,7 +27,7 @@ pub live link_problem = @opened.1
 pub var chosen = @asked_for
 
 live jobs = storage.slot("jobs", Jobs {}, from_text: saved.read_jobs, on.outside_change: load())
-live job = @jobs.value.by_title.get(@chosen.key) else Job {}
+live job = job_for(@chosen.key)
 
 // The master's own tube for this design, and its price.
 pub live model = @chosen.model
@@ -76,12 +76,11 @@ fn save() {
 // These are worked out as the page is built, so that the shelf's stars don't wait for the master.
 const picture_pars = Picture.all.map(it => price_of(master.finish(Tube(it.design()))))
 
-fn price_of(tube: Tube?) -> Int? { tube.map(it => Bill(it.stretches).total()) }
-
 pub fn stars_for(picture: Picture) -> Rating? {
-  entry = try @jobs.value.by_title.get(picture.title)
-  entry.score(picture.design(), picture_pars[Int(picture)])?.stars
+  job_for(picture.title).score(picture.design(), picture_pars[Int(picture)])?.stars
 }
+
+pub fn job_for(key: Str) -> Job { @jobs.value.by_title.get(key) else Job {} }
 
 // Takes the tube to `target`, or else shows why it can't go there.
 pub fn go_to(target: Point) {

@@ -59,6 +59,8 @@ pub fn Bill.total(self) -> Int {
   @for_waste() + @for_bends()
 }
 
+pub fn price_of(tube: Tube?) -> Int? { tube.map(it => Bill(it.stretches).total()) }
+
 // Nobody can lower a bill by bending more glass, or be paid for a tube.
 pub proof fn more_glass_never_costs_less(stretches: [Stretch], count: Size) {
   require count <= stretches.size

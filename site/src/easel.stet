@@ -8,6 +8,7 @@ import ./drawing { Flaw, sheet_size }
 import ./drawn { Drawn, Unplayable }
 import ./geometry { Line, line, point }
 import ./moves { Direction }
+import ./my_signs
 import ./sign
 import ./spot { Spot }
 
@@ -119,6 +120,7 @@ pub fn play() {
   {
     drawn = Drawn.from_sheet(@sheet)
     _ = sign.of_drawn(drawn)
+    my_signs.keep(drawn)
     router.push(sign.address_of(drawn))
   } catch reason {
     @unplayable = reason

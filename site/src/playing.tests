@@ -1,6 +1,6 @@
 // Steps and questions that the page tests share.
 import json
-import test_tabs { BrowserTab, css }
+import test_tabs { BrowserTab, becomes_true, css }
 import ./design { points }
 import ./draft { Draft }
 import ./samples { sketched, zed_path }
@@ -101,3 +101,12 @@ pub fn place_on_zed(tab: BrowserTab) {
 
 // The total, the master's price and any best price.
 pub fn prices(tab: BrowserTab) -> List<Text> { tab.texts(css("#bill dd"))[2..].list() }
+
+// Each of my signs and its stars, as in "Zed 3", once the master has priced them.
+pub fn shelved(tab: BrowserTab) -> List<Text> {
+  expect becomes_true(20s, () => tab.count(css("nav li [role=img]")) == tab.count(css("nav li")))
+  List.filled_by(tab.count(css("nav li")), i => {
+    row = "nav li:nth-child({i + 1})"
+    "{tab.texts(css("{row} .name"))[0]} {tab.count(css("{row} .earned"))}"
+  })
+}

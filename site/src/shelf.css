@@ -1,5 +1,17 @@
 nav { grid-area: shelf; display: grid; align-content: start; gap: 0.6rem; }
 
+/* A long shelf scrolls by itself, so that it doesn't stretch the board. The padding is for a glow. */
+@media not (max-width: 66rem) {
+  nav {
+    contain: size;
+    grid-template-columns: minmax(0, 1fr);
+    overflow-y: auto;
+    scrollbar-width: thin;
+    margin: -0.5rem -0.75rem;
+    padding: 0.5rem 0.75rem;
+  }
+}
+
 a {
   display: grid;
   grid-template-columns: auto 1fr;
@@ -21,6 +33,13 @@ svg { grid-row: span 2; width: 4.6rem; height: 4.6rem; stroke-width: 1.4; stroke
 
 .draw { display: flex; align-items: center; justify-content: center; font-weight: 600; }
 
+h2 { margin-bottom: 0.4rem; font-size: 1rem; }
+ul { display: grid; gap: 0.6rem; margin: 0; padding: 0; list-style: none; }
+li { display: grid; grid-template-rows: 1fr auto; margin: 0; border-radius: 14px; background: var(--panel); }
+li a { grid-template-rows: 1fr minmax(1.2em, auto); }
+li svg { width: 3.4rem; height: 3.4rem; stroke-width: 2.2; }
+li .name { overflow: hidden; overflow-wrap: anywhere; white-space: pre-wrap; line-height: 1.2; }
+
 form {
   display: grid;
   gap: 0.5rem;
@@ -41,6 +60,11 @@ input { width: 100%; text-transform: uppercase; }
     line-height: 1.2;
   }
   svg { grid-row: auto; width: 2.4rem; height: 2.4rem; stroke-width: 2.2; }
+
+  section { grid-column: 1 / -1; }
+  ul { grid-auto-flow: column; grid-auto-columns: 9.5rem; gap: 0.4rem; overflow-x: auto; }
+  li a { grid-template-columns: auto 1fr; justify-items: start; }
+  li svg { grid-row: span 2; width: 2.4rem; height: 2.4rem; }
 
   .draw { grid-column: 1 / -1; padding: 0.5rem; font-size: inherit; }
 

@@ -2,11 +2,14 @@
 import icons { Icon }
 import router
 import ./bench
+import ./collection { Entry }
 import ./design { Design }
 import ./easel
 import ./lettering
+import ./my_signs
 import ./pattern { Segment }
 import ./pictures { Picture }
+import ./sign
 import ./stars { Stars }
 
 pub view Shelf() {
@@ -28,7 +31,33 @@ pub view Shelf() {
     <a class="draw" href="/?sheet" aria-current={if easel.is_open { "page" }}>
       <Icon name={icons.pencil}/>"Draw your own"
     </a>
+    if not my_signs.shown.is_empty() {
+      <section aria-label="My signs">
+        <h2>"My signs"</h2>
+        <ul>for entry in my_signs.shown { <MySign entry={entry}/> }</ul>
+      </section>
+    }
   </nav>
+}
+
+view MySign(entry: Entry) {
+  live design = entry.sign.design()
+  live par = my_signs.par_of(entry)
+
+  // With this by itself, a move on one sign doesn't have every other's best tube bent again.
+  live job = bench.job_for(entry.id)
+  live rating = @job.score(@design, @par)?.stars
+
+  <li>
+    <a
+      href={sign.address_of(entry.sign)}
+      aria-current={if bench.chosen.key == entry.id { "page" }}
+    >
+      <Thumbnail design={@design}/>
+      <span class="name">{entry.sign.name}</span>
+      if @par is not none { <Stars rating={@rating}/> }
+    </a>
+  </li>
 }
 
 view Thumbnail(design: Design) {
