@@ -1,3 +1,4 @@
+import widgets/dialog { ConfirmDialog }
 import widgets/shortcuts
 import widgets/tooltips { Tooltips }
 import ./advice
@@ -29,6 +30,7 @@ view Page() {
     <Shelf/>
     if easel.is_open { <Drafting/> } else { <Bending/> }
     <Tooltips/>
+    <ConfirmDialog/>
   </div>
 }
 

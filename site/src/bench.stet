@@ -73,6 +73,14 @@ fn save() {
   @jobs.change(it => it.by_title.get_or_insert(key, Job {}).note(tube))
 }
 
+// Forgets a sign's tubes, so that not even Undo can bring one back.
+pub fn forget(key: Str) {
+  @jobs.change(it => _ = it.by_title.swap_remove(key))
+  if key != @chosen.key { return }
+  load()
+  @history.clear()
+}
+
 // These are worked out as the page is built, so that the shelf's stars don't wait for the master.
 const picture_pars = Picture.all.map(it => price_of(master.finish(Tube(it.design()))))
 

@@ -32,6 +32,12 @@ pub fn Collection.put(edit self, entry: Entry, replacing: Text? = none) {
   @entries.insert(place, entry)
 }
 
+pub fn Collection.remove(edit self, id: Str) {
+  claim @entries == (old @entries).filter(it => it.id != id)
+
+  @entries.retain(it => it.id != id)
+}
+
 // Each sign is saved as the code in its address.
 pub data SavedSigns { codes: List<Text> = [] }
 pub SavedSigns is Json

@@ -18,6 +18,8 @@ pub type Draft {
   pub readonly placed_a: Point? = none,
   pub readonly placed_b: Point? = none,
   pub name: Text = "",
+  // The key of the sign on the shelf that this one is to replace.
+  pub editing: Text? = none,
 }
   claim if @placed_a is some(spot) { @drawing.has_corner(spot) }
   claim if @placed_b is some(spot) { @drawing.has_corner(spot) }
@@ -121,16 +123,23 @@ pub fn Draft.stroke_near(self, pointer: Spot) -> Size? {
 }
 
 // What the browser keeps of a draft.
-pub data SavedDraft { strokes: List<Stroke> = [], placed_a: Point? = none, placed_b: Point? = none, name: Text = "" }
+pub data SavedDraft {
+  strokes: List<Stroke> = [],
+  placed_a: Point? = none,
+  placed_b: Point? = none,
+  name: Text = "",
+  editing: Text? = none,
+}
 pub SavedDraft is Json
 
 pub fn Draft.saved(self) -> SavedDraft {
-  SavedDraft { strokes: @drawing.strokes, placed_a: @placed_a, placed_b: @placed_b, name: @name }
+  SavedDraft { strokes: @drawing.strokes, placed_a: @placed_a, placed_b: @placed_b, name: @name, editing: @editing }
 }
 
 // A save may have been edited, so it has to pass the rules again.
 pub fn SavedDraft.restore(self) -> Draft {
-  var draft = Draft(Drawing(@strokes) catch _ { Drawing.blank() }, name: @name)
+  var draft = Draft(Drawing(@strokes) catch _ { return Draft() }, name: @name)
+  draft.editing = @editing
   if @placed_a is some(spot) { draft.place(:a, spot) }
   if @placed_b is some(spot) { draft.place(:b, spot) }
   draft

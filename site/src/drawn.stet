@@ -100,6 +100,17 @@ pub fn Drawn.from_sheet(sheet: Draft) -> Drawn {
   Drawn(unicode.trim(sheet.name), drawing, start, end)
 }
 
+// An electrode that's at its usual corner comes back as one that hasn't been placed.
+pub fn Drawn.to_sheet(self) -> Draft {
+  claim result.drawing == @drawing and result.name == @name
+  claim result.electrode(:a) == @start and result.electrode(:b) == @end
+
+  var sheet = Draft(@drawing, name: @name)
+  if sheet.electrode(:a) != @start { sheet.place(:a, @start) }
+  if sheet.electrode(:b) != @end { sheet.place(:b, @end) }
+  sheet
+}
+
 pub fn Drawn.design(self) -> Design {
   Design {
     width: sheet_size,

@@ -2,6 +2,7 @@
 import router
 import storage
 import extra/undo
+import ./collection { Entry }
 import ./design { Tint }
 import ./draft { Draft, Electrode, SavedDraft }
 import ./drawing { Flaw, sheet_size }
@@ -105,9 +106,18 @@ pub fn click(at: Spot) {
   change_to(next)
 }
 
+// This ends an Edit too, so that a fresh drawing never replaces a sign.
 pub fn clear() {
   change_to(Draft(name: @sheet.name))
   @tool = :pen
+}
+
+pub fn edit_sign(entry: Entry) {
+  var next = entry.sign.to_sheet()
+  next.editing = entry.id
+  change_to(next)
+  @tool = :pen
+  if not @is_open { router.push("/?sheet") }
 }
 
 pub fn rename(name: Str) {
@@ -120,7 +130,8 @@ pub fn play() {
   {
     drawn = Drawn.from_sheet(@sheet)
     _ = sign.of_drawn(drawn)
-    my_signs.keep(drawn)
+    my_signs.keep(drawn, replacing: @sheet.editing.take())
+    after_change()
     router.push(sign.address_of(drawn))
   } catch reason {
     @unplayable = reason
@@ -137,9 +148,9 @@ pub fn step_forward() {
   if @history.redo(edit @sheet) { after_step(before) }
 }
 
-// Typing isn't a step, so Undo leaves the name alone.
+// Typing isn't a step, so Undo leaves the name alone, unless it belongs to a sign that was edited.
 fn after_step(before: Draft) {
-  @sheet.name = before.name
+  if @sheet.editing == before.editing { @sheet.name = before.name }
   after_change()
 }
 

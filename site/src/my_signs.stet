@@ -43,3 +43,8 @@ pub fn par_of(entry: Entry) -> Int? {
 pub fn keep(sign: Drawn, replacing: Text? = none) {
   @saved.change(it => it.change(signs => signs.put(Entry(sign), replacing: replacing)))
 }
+
+pub fn delete(id: Str) {
+  @saved.change(it => it.change(signs => signs.remove(id)))
+  bench.forget(id)
+}

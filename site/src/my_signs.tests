@@ -2,7 +2,8 @@ import json
 import test_tabs { BrowserTab, css, open_tab }
 import ./link
 import ./playing {
-  click_along, draw_along, draw_zed, lay_out, layers, place_on_zed, play_as, prices, shelved,
+  click_along, draw_along, draw_zed, electrodes, lay_out, layers, place_on_zed, play_as, prices,
+  shelved, strokes_drawn,
 }
 import ./samples { drawn_sign, star_path, sun, zed_path }
 
@@ -46,6 +47,12 @@ test "the same strokes and electrodes are the same sign, and a picture's name is
 
   tab.visit("/")
   expect layers(tab).0 + layers(tab).1 == 1 and not tab.is_visible("Your best")
+
+  tab.click("Edit Flamingo")
+  draw_along(tab, "40,40 40,60")
+  tab.click("Play it")
+  expect layers(tab) == (0, 0) and not tab.is_visible("Your best")
+  expect electrodes(tab) == "10 10, 40 40" and shelved(tab) == ["Flamingo 0"]
 }
 
 test "a sign with other electrodes shares no progress, even under the same name" {
@@ -77,4 +84,100 @@ test "a tab that hasn't heard of another's sign doesn't lose it" {
   first.store(:local, "my_signs", json.encode(star), is_heard: false)
   play_as(first, "Zed")
   expect shelved(first) == ["Star 0", "Zed 0"] and shelved(second) == ["Star 0", "Zed 0"]
+}
+
+test "a sign that's renamed shows its name as typed, and keeps its best" {
+  set_time_limit(120s)
+  tab = finish_zed()
+  tab.click("Edit Zed")
+  play_as(tab, "<b>Jo & Zoë?</b>")
+  expect shelved(tab) == ["<b>Jo & Zoë?</b> 3"] and prices(tab) == ["$4.00", "$4.00", "$4.00"]
+}
+
+fn on_the_sheet(tab: BrowserTab) -> (Int, Text, Bool) {
+  (strokes_drawn(tab), tab.value("Name"), tab.count(css("#replaces")) == 1)
+}
+
+test "Edit is one step of Undo, which brings back the drawing and its name" {
+  tab = open_tab("/?sheet")
+  stock(tab, [drawn_sign(star_path, "Star")])
+  lay_out(tab, zed_path)
+  tab.type("Name", "Zed")
+  tab.click("Edit Star")
+  expect on_the_sheet(tab) == (15, "Star", true)
+  tab.click("Undo")
+  expect on_the_sheet(tab) == (3, "Zed", false)
+  tab.click("Redo")
+  tab.reload()
+  expect on_the_sheet(tab) == (15, "Star", true)
+}
+
+test "an Edit replaces its sign in place, but not once the sheet has been cleared or played" {
+  set_time_limit(120s)
+  tab = open_tab("/")
+  stock(tab, [drawn_sign(zed_path, "Zed"), drawn_sign(star_path, "Star")])
+  tab.click("Edit Zed")
+  draw_along(tab, "40,40 60,40")
+  play_as(tab, "Longer")
+  expect shelved(tab) == ["Longer 0", "Star 0"] and electrodes(tab) == "10 40, 60 40"
+
+  tab.back()
+  draw_along(tab, "60,40 70,50")
+  play_as(tab, "Longest")
+  tab.click("Edit Star")
+  tab.click("Clear")
+  draw_along(tab, "10,10 20,20")
+  play_as(tab, "Dash")
+  expect shelved(tab) == ["Longer 0", "Star 0", "Longest 0", "Dash 0"]
+}
+
+test "Delete asks first, and forgets the tubes, even of the sign that's open" {
+  set_time_limit(120s)
+  tab = finish_zed()
+  if each(false, true) { tab.click("Start over") }
+  tab.click("Delete Zed")
+  tab.click("Cancel")
+  expect shelved(tab) == ["Zed 3"] and tab.is_visible("Your best")
+
+  tab.click("Delete Zed")
+  tab.click("Delete")
+  expect not tab.is_visible("My signs") and not tab.is_visible("Your best")
+  expect layers(tab) == (0, 0) and tab.is_disabled("Undo") and tab.is_disabled("Redo")
+  expect not (tab.stored(:local, "jobs") else "").contains("drawn:")
+}
+
+fn twelve_signs() -> List<Drawn> {
+  List.filled_by(12, i => drawn_sign("10,10 {20 + i},10", "Sign {i}"))
+}
+
+test "twelve signs can each be reached, and leave the board its size" {
+  set_time_limit(120s)
+  tab = open_tab("/")
+  tab.resize(each(1280, 390), 800)
+  before = tab.bounding_box(css("#board"))
+  stock(tab, twelve_signs())
+  for i in 0..12 {
+    tab.click(css(".name", text: "Sign {i}"))
+    board = tab.bounding_box(css("#board"))
+    expect tab.title() == "Sign {i} · One Tube Flamingo"
+    expect (board.width, board.height) == (before.width, before.height)
+  }
+
+  tab.click("Edit Sign 11")
+  expect strokes_drawn(tab) == 1 and not tab.overflows_horizontally(css("html"))
+}
+
+test "deleting one of twelve signs leaves the other eleven, with their stars" {
+  set_time_limit(120s)
+  tab = open_tab("/")
+  stock(tab, twelve_signs())
+  for i in 0..12 {
+    tab.click(css(".name", text: "Sign {i}"))
+    tab.click("Hint")
+  }
+
+  tab.click("Delete Sign 4")
+  tab.click("Delete")
+  tab.reload()
+  expect shelved(tab) == [0, 1, 2, 3, 5, 6, 7, 8, 9, 10, 11].map(it => "Sign {it} 3")
 }

@@ -2,6 +2,7 @@
 import icons { Icon }
 import ./drawing { most_strokes }
 import ./easel
+import ./my_signs
 
 pub view Naming() {
   <form aria-label="Your sign" on.submit={easel.play()}>
@@ -16,6 +17,9 @@ pub view Naming() {
         on.input={easel.rename(value)}
       />
     </label>
+    if easel.sheet.editing is some(id) and my_signs.all.find(id) is some(edited) {
+      <p id="replaces" class="muted">"This will replace " <bdi>{edited.name}</bdi> " on your shelf."</p>
+    }
     <button class="primary"><Icon name={icons.play}/>"Play it"</button>
     if easel.unplayable is some(reason) {
       <p class="danger" role="alert">{reason.explanation()}</p>

@@ -1,4 +1,4 @@
-nav { grid-area: shelf; display: grid; align-content: start; gap: 0.6rem; }
+nav { grid-area: shelf; display: grid; align-content: start; gap: 0.6rem; outline: none; }
 
 /* A long shelf scrolls by itself, so that it doesn't stretch the board. The padding is for a glow. */
 @media not (max-width: 66rem) {
@@ -39,6 +39,7 @@ li { display: grid; grid-template-rows: 1fr auto; margin: 0; border-radius: 14px
 li a { grid-template-rows: 1fr minmax(1.2em, auto); }
 li svg { width: 3.4rem; height: 3.4rem; stroke-width: 2.2; }
 li .name { overflow: hidden; overflow-wrap: anywhere; white-space: pre-wrap; line-height: 1.2; }
+.actions { display: grid; grid-template-columns: 1fr 1fr; padding: 0.2rem; }
 
 form {
   display: grid;

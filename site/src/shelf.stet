@@ -1,6 +1,7 @@
 // The pictures to choose from, and the form for words of your own.
 import icons { Icon }
 import router
+import widgets/dialog
 import ./bench
 import ./collection { Entry }
 import ./design { Design }
@@ -13,7 +14,7 @@ import ./sign
 import ./stars { Stars }
 
 pub view Shelf() {
-  <nav aria-label="Signs">
+  <nav aria-label="Signs" tabindex="-1">
     if bench.link_problem is some(reason) {
       <p class="alert danger" role="alert">"That link's sign can't be opened. {reason.explanation()}"</p>
     }
@@ -57,7 +58,27 @@ view MySign(entry: Entry) {
       <span class="name">{entry.sign.name}</span>
       if @par is not none { <Stars rating={@rating}/> }
     </a>
+    <div class="actions">
+      <button class="ghost small" aria-label="Edit {entry.sign.name}" on.click={easel.edit_sign(entry)}>
+        "Edit"
+      </button>
+      <button class="ghost small" aria-label="Delete {entry.sign.name}" on.click={delete_if_sure(entry)}>
+        "Delete"
+      </button>
+    </div>
   </li>
+}
+
+action delete_if_sure(entry: Entry) {
+  skip if running
+
+  is_sure = await dialog.confirm(
+    "Delete “{entry.sign.name}”?",
+    detail: "Its tubes and stars will be forgotten too.",
+    accept: "Delete",
+    is_destructive: true,
+  )
+  if is_sure { my_signs.delete(entry.id) }
 }
 
 view Thumbnail(design: Design) {

@@ -114,7 +114,7 @@ fn take_key(event: KeyEvent) {
 }
 
 view Tools() {
-  is_blank = easel.sheet.drawing.strokes.is_empty()
+  is_blank = easel.sheet.drawing.strokes.is_empty() and easel.sheet.editing is none
 
   <div class="row">
     <div class="segmented" role="group" aria-label="Tool">
