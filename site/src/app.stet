@@ -1,5 +1,6 @@
 import widgets/dialog { ConfirmDialog }
 import widgets/shortcuts
+import widgets/toasts { ToastList }
 import widgets/tooltips { Tooltips }
 import ./advice
 import ./bench
@@ -8,6 +9,7 @@ import ./easel
 import ./help { DrawingRules, Rules }
 import ./invoice { Invoice }
 import ./naming { Naming }
+import ./sharing { Sharing }
 import ./shelf { Shelf }
 import ./show
 import ./stage { Stage }
@@ -31,6 +33,7 @@ view Page() {
     if easel.is_open { <Drafting/> } else { <Bending/> }
     <Tooltips/>
     <ConfirmDialog/>
+    <ToastList/>
   </div>
 }
 
@@ -53,6 +56,7 @@ view Bending() {
     <Controls/>
   </main>
   <aside>
+    if bench.chosen.drawn is some(drawn) { <Sharing drawn={drawn}/> }
     if bench.work.is_finished() and not show.is_watching {
       <Verdict price={bench.price} par={bench.par}/>
     }
