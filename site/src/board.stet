@@ -22,7 +22,11 @@ pub view Board() {
     tabindex="0"
     aria-label="The pattern. Aim with the arrow keys, and press Enter to take the tube there."
     on.keydown={take_key(event)}
-    on.pointerdown={if event.button == 0 { hand.press(event.id, on_paper(design.width, design.height, event)) }}
+    on.pointerdown={
+      if event.button == 0 {
+        hand.press(event.id, on_paper(design.width, design.height, event))
+      }
+    }
     on.pointermove={hand.move(event.id, on_paper(design.width, design.height, event))}
     on.pointerup={hand.release(event.id, is_on_board: is_inside(event))}
     on.pointercancel={hand.let_go()}

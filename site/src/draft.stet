@@ -130,10 +130,17 @@ pub data SavedDraft {
   name: Text = "",
   editing: Text? = none,
 }
+
 pub SavedDraft is Json
 
 pub fn Draft.saved(self) -> SavedDraft {
-  SavedDraft { strokes: @drawing.strokes, placed_a: @placed_a, placed_b: @placed_b, name: @name, editing: @editing }
+  SavedDraft {
+    strokes: @drawing.strokes,
+    placed_a: @placed_a,
+    placed_b: @placed_b,
+    name: @name,
+    editing: @editing,
+  }
 }
 
 // A save may have been edited, so it has to pass the rules again.

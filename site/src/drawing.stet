@@ -46,20 +46,34 @@ pub fn Drawing.blank() -> Drawing { Drawing { strokes: [] } }
 // Takes the strokes just as they are, or fails with the first rule that they break.
 pub fn Drawing.new(take strokes: List<Stroke>) -> Drawing {
   claim if succeeds { result.strokes == old strokes }
-  claim if fails flaw { is_to_blame(flaw, old strokes) }
-
-  for stroke in strokes {
-    if not is_drawable(stroke.line) { fail Flaw.bad_stroke(stroke.line) }
+  claim every drawing: Drawing {
+    if drawing.strokes == old strokes { succeeds }
   }
 
-  for a in strokes {
+  claim if fails flaw { is_to_blame(flaw, old strokes) }
+
+  if strokes.first_where(it => not is_drawable(it.line)) is some(stroke) {
+    fail Flaw.bad_stroke(stroke.line)
+  }
+
+  for done, a in strokes {
+    invariant every i in 0..done {
+      every b in strokes { crowded_ends(strokes[i].line, b.line) is none }
+    }
+
     for b in strokes {
       if crowded_ends(a.line, b.line) is some((one, other)) { fail Flaw.too_close(one, other) }
     }
   }
 
   for j in 0..strokes.size {
+    invariant every n in 0..j {
+      every m in 0..n { not collide(strokes[m].line, strokes[n].line) }
+    }
+
     for i in 0..j {
+      invariant every m in 0..i { not collide(strokes[m].line, strokes[j].line) }
+
       if collide(strokes[i].line, strokes[j].line) { fail Flaw.in_the_way(strokes[i].line) }
     }
   }

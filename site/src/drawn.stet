@@ -53,12 +53,9 @@ fn is_name(name: Str) -> Bool {
 
 // Each stroke runs from left to right, or else downward, and they're sorted by their ends.
 fn is_in_order(strokes: [Stroke]) -> Bool {
-  for i, stroke in strokes {
-    if not runs_forward(stroke.line) { return false }
-    if i > 0 and rank(strokes[i - 1].line) >= rank(stroke.line) { return false }
+  strokes.all(it => runs_forward(it.line)) and every j in 0..strokes.size {
+    every i in 0..j { rank(strokes[i].line) < rank(strokes[j].line) }
   }
-
-  true
 }
 
 fn runs_forward(line: Line) -> Bool { place(line.from) < place(line.to) }
@@ -87,6 +84,17 @@ pub fn Drawn.new(take name: Text, take drawing: Drawing, start: Point, end: Poin
 }
 
 pub fn Drawn.from_sheet(sheet: Draft) -> Drawn {
+  claim if succeeds {
+    sheet.electrode(:a) == result.start and sheet.electrode(:b) == result.end
+  }
+
+  claim if succeeds {
+    result.drawing.strokes.size == sheet.drawing.strokes.size
+      and every drawn in sheet.drawing.strokes {
+        any it in result.drawing.strokes { it.line.matches(drawn.line) and it.tint == drawn.tint }
+      }
+  }
+
   (some(start), some(end)) =
     (sheet.electrode(:a), sheet.electrode(:b)) else fail Unplayable.no_strokes
   forward = sheet.drawing.strokes.map(it => {
@@ -119,4 +127,48 @@ pub fn Drawn.design(self) -> Design {
     start: @start,
     end: @end,
   }
+}
+
+pub spec fn has_the_strokes_of(sign: Drawn, other: Drawn) -> Bool {
+  every theirs in other.drawing.strokes {
+    any ours in sign.drawing.strokes { ours.line.matches(theirs.line) }
+  }
+}
+
+pub proof fn same_strokes_come_in_one_order(a: Drawn, b: Drawn) {
+  require has_the_strokes_of(a, b) and has_the_strokes_of(b, a)
+
+  spec ours = a.drawing.strokes
+  spec theirs = b.drawing.strokes
+  claim ours.size == theirs.size and every i in 0..ours.size { ours[i].line == theirs[i].line }
+
+  agree_up_to(a, b, min(ours.size, theirs.size))
+  if ours.size < theirs.size { next_is_no_later(a, b, ours.size) }
+  if theirs.size < ours.size { next_is_no_later(b, a, theirs.size) }
+}
+
+proof fn agree_up_to(a: Drawn, b: Drawn, count: Size) {
+  require has_the_strokes_of(a, b) and has_the_strokes_of(b, a)
+  require count <= a.drawing.strokes.size and count <= b.drawing.strokes.size
+  claim every i in 0..count { a.drawing.strokes[i].line == b.drawing.strokes[i].line }
+
+  if count == 0 { return }
+  agree_up_to(a, b, count - 1)
+  next_is_no_later(a, b, count - 1)
+  next_is_no_later(b, a, count - 1)
+}
+
+// The next stroke of `b` is somewhere in `a`, and can't be among those that they agree on.
+proof fn next_is_no_later(a: Drawn, b: Drawn, at: Size) {
+  spec ours = a.drawing.strokes
+  spec theirs = b.drawing.strokes
+
+  require has_the_strokes_of(a, b) and at <= ours.size and at < theirs.size
+  require every i in 0..at { ours[i].line == theirs[i].line }
+
+  claim at < ours.size and rank(ours[at].line) <= rank(theirs[at].line)
+
+  prove any i in 0..ours.size { ours[i].line == theirs[at].line }
+  prove every i in 0..at { ours[i].line != theirs[at].line }
+  prove every i in at + 1..ours.size { rank(ours[at].line) < rank(ours[i].line) }
 }

@@ -18,7 +18,9 @@ pub view Naming() {
       />
     </label>
     if easel.sheet.editing is some(id) and my_signs.all.find(id) is some(edited) {
-      <p id="replaces" class="muted">"This will replace " <bdi>{edited.name}</bdi> " on your shelf."</p>
+      <p id="replaces" class="muted">
+        "This will replace " <bdi>{edited.name}</bdi> " on your shelf."
+      </p>
     }
     <button class="primary"><Icon name={icons.play}/>"Play it"</button>
     if easel.unplayable is some(reason) {

@@ -68,10 +68,12 @@ pub fn strokes_drawn(tab: BrowserTab) -> Int { tab.count(css("#sheet .stroke")) 
 
 // Where electrodes A and B are shown, as in "10 40, 40 10".
 pub fn electrodes(tab: BrowserTab) -> Text {
-  ["A", "B"].map(letter => {
-    place = tab.attribute(css(".electrode", text: letter), "transform") else ""
-    place.replace("translate(", "").replace(")", "")
-  }).join(", ")
+  ["A", "B"]
+    .map(letter => {
+      place = tab.attribute(css(".electrode", text: letter), "transform") else ""
+      place.replace("translate(", "").replace(")", "")
+    })
+    .join(", ")
 }
 
 // Puts a drawing on the sheet by way of its save, which is quicker than clicking.

@@ -4,6 +4,7 @@
 import ./crossing { arms_alternate, joints_cross_when_arms_alternate }
 import ./design { Design }
 import ./geometry { Line, Pass, Point, collide }
+import ./sign { Sign }
 import ./touching { meet, shared_spot_collides }
 import ./tube { Layer, Stretch, Tube, joint }
 
@@ -145,4 +146,23 @@ spec fn are_3_cm_apart(a: Point, b: Point) -> Bool {
 
 spec fn is_in_sight(design: Design, spot: Point) -> Bool {
   1 <= spot.x <= design.width - 1 and 1 <= spot.y <= design.height - 1
+}
+
+// The three rules of a drawn sign that's open, and that its one tube can be finished.
+pub proof fn drawn_signs_are_fair(sign: Sign) {
+  require sign.drawn is not none
+
+  spec design = sign.design
+  claim every a: Point, b: Point {
+    if a != b and is_corner(design, a) and is_corner(design, b) { are_3_cm_apart(a, b) }
+  }
+
+  claim every j in 0..design.strokes.size {
+    every i in 0..j { not collide(design.strokes[i].line, design.strokes[j].line) }
+  }
+
+  claim 1 <= design.strokes.size <= 80
+  claim is_corner(design, design.start) and is_corner(design, design.end)
+  claim design.start != design.end
+  claim sign.model is some(tube) and tube.design == Frozen.of(design) and tube.is_finished()
 }

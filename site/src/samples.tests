@@ -57,10 +57,12 @@ pub const star_path = "40,10 58,64 11,31 69,31 22,64 40,10"
 
 // Short strokes that don't touch, eight to a row. The first is from 4,4 to 8,6.
 pub fn dashes(count: Int) -> Text {
-  List.filled_by(count, i => {
-    (x, y) = (4 + 9 * (i % 8), 4 + 7 * (i / 8))
-    "{x},{y} {x + 4},{y + 2}"
-  }).join("; ")
+  List
+    .filled_by(count, i => {
+      (x, y) = (4 + 9 * (i % 8), 4 + 7 * (i / 8))
+      "{x},{y} {x + 4},{y + 2}"
+    })
+    .join("; ")
 }
 
 // A drawn sign with its electrodes in their usual places.
@@ -78,8 +80,10 @@ pub fn forged(path: Str, electrodes: Str, name: Str = "Fake") -> Text {
 
 // Evenly spaced spokes of about 30 cm, from the middle of the sheet.
 pub fn sun(spokes: Int) -> Text {
-  List.filled_by(spokes, i => {
-    angle = 6.2832 * F64(i) / F64(spokes)
-    "40,40 {(40.0 + 30.0 * angle.cos()).to_fixed(0)},{(40.0 + 30.0 * angle.sin()).to_fixed(0)}"
-  }).join("; ")
+  List
+    .filled_by(spokes, i => {
+      angle = 6.2832 * F64(i) / F64(spokes)
+      "40,40 {(40.0 + 30.0 * angle.cos()).to_fixed(0)},{(40.0 + 30.0 * angle.sin()).to_fixed(0)}"
+    })
+    .join("; ")
 }

@@ -16,7 +16,9 @@ import ./stars { Stars }
 pub view Shelf() {
   <nav aria-label="Signs" tabindex="-1">
     if bench.link_problem is some(reason) {
-      <p class="alert danger" role="alert">"That link's sign can't be opened. {reason.explanation()}"</p>
+      <p class="alert danger" role="alert">
+        "That link's sign can't be opened. {reason.explanation()}"
+      </p>
     }
     for picture in Picture.all {
       <a
@@ -35,7 +37,9 @@ pub view Shelf() {
     if not my_signs.shown.is_empty() {
       <section aria-label="My signs">
         <h2>"My signs"</h2>
-        <ul>for entry in my_signs.shown { <MySign entry={entry}/> }</ul>
+        <ul>
+          for entry in my_signs.shown { <MySign entry={entry}/> }
+        </ul>
       </section>
     }
   </nav>
@@ -50,19 +54,24 @@ view MySign(entry: Entry) {
   live rating = @job.score(@design, @par)?.stars
 
   <li>
-    <a
-      href={sign.address_of(entry.sign)}
-      aria-current={if bench.chosen.key == entry.id { "page" }}
-    >
+    <a href={sign.address_of(entry.sign)} aria-current={if bench.chosen.key == entry.id { "page" }}>
       <Thumbnail design={@design}/>
       <span class="name">{entry.sign.name}</span>
       if @par is not none { <Stars rating={@rating}/> }
     </a>
     <div class="actions">
-      <button class="ghost small" aria-label="Edit {entry.sign.name}" on.click={easel.edit_sign(entry)}>
+      <button
+        class="ghost small"
+        aria-label="Edit {entry.sign.name}"
+        on.click={easel.edit_sign(entry)}
+      >
         "Edit"
       </button>
-      <button class="ghost small" aria-label="Delete {entry.sign.name}" on.click={delete_if_sure(entry)}>
+      <button
+        class="ghost small"
+        aria-label="Delete {entry.sign.name}"
+        on.click={delete_if_sure(entry)}
+      >
         "Delete"
       </button>
     </div>

@@ -1,5 +1,5 @@
-// Where a new stroke and the old ones are split, so that they meet at corners. Whether the result is
-// allowed is for the drawing to say.
+// Where a new stroke and the old ones are split, so that they meet at corners. Whether the result
+// is allowed is for the drawing to say.
 import ./design { Stroke }
 import ./geometry { Line, Point, cross, distance_squared, dot, line, point }
 
