@@ -72,8 +72,6 @@ fn shape_of(sign: Drawn) -> List<u8> {
   put_point(edit bytes, sign.end)
   for done, stroke in strokes {
     invariant bytes.size == head_size + 4 * done and Int(bytes[0]) == strokes.size
-    invariant has_point(bytes, 1, sign.start) and has_point(bytes, 3, sign.end)
-    invariant every i in 0..done { has_line(bytes, i, strokes[i].line) }
 
     put_point(edit bytes, stroke.line.from)
     put_point(edit bytes, stroke.line.to)
@@ -132,8 +130,6 @@ fn point_at(bytes: [u8], at: Int) -> Point {
 
 pub proof fn a_code_opens_its_own_sign(sign: Drawn) {
   claim read(write(sign)) returns opened and opened == sign
-
-  codec.base64_round_trip(bytes_of(sign), codec.base64_url_safe)
 }
 
 // A code is never repaired: the sign that it opens has just that code.
@@ -152,23 +148,14 @@ proof fn has_one_spelling(sign: Drawn, a: [u8], b: [u8]) {
   require spells(a, sign) and spells(b, sign)
   claim a == b
 
-  count = sign.drawing.strokes.size
   has_one_shape(sign, a, b)
-  prove every at in head_size + 4 * count..head_size + 5 * count { a[at] == b[at] } by {
-    prove Int(a[at]) == Int(sign.drawing.strokes[at - head_size - 4 * count].tint)
-  }
 }
 
 proof fn has_one_shape(sign: Drawn, a: [u8], b: [u8]) {
   require begins_with_shape(a, sign) and begins_with_shape(b, sign)
 
   spec strokes = sign.drawing.strokes
-  claim every at in 0..head_size + 4 * strokes.size { a[at] == b[at] } by {
-    if at >= head_size {
-      i = (at - head_size) / 4
-      prove has_line(a, i, strokes[i].line) and has_line(b, i, strokes[i].line)
-    }
-  }
+  claim every at in 0..head_size + 4 * strokes.size { a[at] == b[at] }
 }
 
 pub proof fn a_code_that_is_cut_short_opens_nothing(sign: Drawn, cut: Str) {
@@ -181,18 +168,8 @@ pub proof fn only_the_same_sign_shares_a_key(a: Drawn, b: Drawn) {
     a.start == b.start and a.end == b.end and has_the_strokes_of(a, b) and has_the_strokes_of(b, a)
   claim (key(a) == key(b)) == are_the_same
 
-  codec.base64_round_trip(shape_of(a), codec.base64_url_safe)
-  codec.base64_round_trip(shape_of(b), codec.base64_url_safe)
-  (ours, theirs) = (a.drawing.strokes, b.drawing.strokes)
   if are_the_same {
     drawn.same_strokes_come_in_one_order(a, b)
-    prove begins_with_shape(shape_of(b), a)
     has_one_shape(a, shape_of(a), shape_of(b))
-    prove shape_of(a) == shape_of(b)
-  }
-
-  if key(a) == key(b) {
-    prove shape_of(a) == shape_of(b)
-    prove every i in 0..ours.size { ours[i].line == theirs[i].line }
   }
 }
