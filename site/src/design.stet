@@ -2,7 +2,8 @@
 import json { Json }
 import ./geometry { Coordinate, Line, Point }
 
-// One tube can glow in several colors, since each part of it has its own phosphor coating.
+// One tube can glow in several colors, since each part of it has its own phosphor coating. A drawn
+// sign's address holds each color's position here, so a new one has to go last.
 pub table Tint | color: Literal {
   pink         | "#ff4f9e"
   red          | "#ff4d42"
