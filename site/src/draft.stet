@@ -94,6 +94,14 @@ pub fn Draft.erase(edit self, index: Size) {
   @replace_drawing(@drawing.without(index))
 }
 
+pub fn Draft.move_corner(edit self, from: Point, to: Point) {
+  require @drawing.has_corner(from)
+
+  @drawing = @drawing.with_corner_moved(from, to)
+  if @placed_a == from { @placed_a = to }
+  if @placed_b == from { @placed_b = to }
+}
+
 // A placed electrode stays for just as long as its corner does.
 fn Draft.replace_drawing(edit self, take drawing: Drawing) {
   claim every which: Electrode {

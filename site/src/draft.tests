@@ -50,3 +50,26 @@ test "the eraser takes the nearest stroke that's in reach, and leaves the others
   draft.erase(draft.stroke_near(Spot { x: 25.5, y: 18.0 }) else panic("it's out of reach"))
   expect draft.drawing.strokes == draw(:pink, "10,10 25,16 40,21")
 }
+
+test "a placed electrode moves with its corner, and any other goes to its usual one" {
+  var draft = Draft(sketched(zed_path))
+  draft.move_corner(point(10, 40), point(15, 40))
+  expect electrodes(draft) == points("10,10 40,10")
+
+  draft.place(:b, point(40, 10))
+  draft.move_corner(point(40, 10), point(30, 5))
+  expect electrodes(draft) == points("10,10 30,5")
+
+  draft.place(:a, point(30, 5))
+  draft.move_corner(point(30, 5), point(31, 5))
+  draft.move_corner(point(10, 10), point(5, 10))
+  expect electrodes(draft) == points("31,5 31,5")
+}
+
+test "a refused move leaves the drawing and its electrodes" {
+  var draft = Draft(sketched(zed_path))
+  draft.place(:a, point(10, 10))
+  before = copy draft
+  expect draft.move_corner(point(10, 10), point(30, 60)) fails :in_the_way(_)
+  expect draft == before
+}

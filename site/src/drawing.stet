@@ -1,6 +1,6 @@
 // A drawing of the player's own, and its three rules. They're claims on the type, and other files
 // can't write its strokes, so no drawing anywhere in the page can break them.
-import ./design { Stroke }
+import ./design { Stroke, corners_of }
 import ./geometry { Line, Point, collide }
 import ./splitting
 import ./tube { are_close }
@@ -110,6 +110,36 @@ pub fn Drawing.with_stroke(self, stroke: Stroke) -> Drawing {
     piece = pieces.first_where(it => it.stroke.line == line) else panic("a piece was lost")
     fail Flaw.in_the_way(piece.cut_from)
   }
+}
+
+// The drawing with its corner at `from` taken to `to`. Nothing is split or joined.
+pub fn Drawing.with_corner_moved(self, from: Point, to: Point) -> Drawing {
+  require @has_corner(from)
+
+  // This also refuses a spot that's right on another corner, where a stroke could vanish.
+  if corners_of(@strokes).first_where(it => it != from and are_close(it, to)) is some(other) {
+    fail Flaw.too_close(other, to)
+  }
+
+  Drawing(@strokes.map(it => carried(it, from, to))) catch flaw {
+    :in_the_way(blamed) = flaw else fail flaw
+
+    // Of two strokes that would meet, it's the one that stays put that's in the way.
+    staying = @strokes.first_where(it => not it.line.ends_at(from) and collide(blamed, it.line))
+    fail Flaw.in_the_way(staying?.line else blamed)
+  }
+}
+
+// The strokes that end at `from`, as they'd lie if it went to `to`, whether or not it may.
+pub fn Drawing.carried_along(self, from: Point, to: Point) -> List<Stroke> {
+  @strokes.filter(it => it.line.ends_at(from)).map(it => carried(it, from, to))
+}
+
+fn carried(stroke: Stroke, from: Point, to: Point) -> Stroke {
+  var moved = stroke
+  if stroke.line.from == from { moved.line.from = to }
+  if stroke.line.to == from { moved.line.to = to }
+  moved
 }
 
 pub fn Drawing.without(take self, index: Size) -> Drawing {

@@ -1,7 +1,7 @@
 import random
 import ./design { Tint, draw, points }
 import ./geometry { line, point }
-import ./samples { dashes, sketched, star_path }
+import ./samples { dashes, sketched, star_path, zed_path }
 import ./spot { Spot }
 
 // Whether drawing `path` leaves just the strokes of `pieces`, in any order and direction.
@@ -162,4 +162,42 @@ test "random strokes are joined, or refused, as a plain model says" {
   }
 
   expect refusals > 0 and drawing.strokes.size > 5
+}
+
+// Draws `path`, and then takes a corner along a `way` such as "40,10 50,14".
+fn moved(path: Str, way: Str) -> List<Stroke> {
+  sketched(path).with_corner_moved(points(way)[0], points(way)[1]).strokes
+}
+
+test "the strokes that end at a corner go with it, and keep their colors" {
+  expect moved(zed_path, "40,10 50,14") == draw(:pink, "10,10 50,14 10,40 40,40")
+  expect moved(zed_path, "40,10 40,10") == draw(:pink, zed_path)
+
+  cross = sketched("10,10 30,15", tint: :red).with_stroke(draw(:blue, "20,5 20,30")[0])
+  expect cross.with_corner_moved(point(20, 13), point(21, 13)).strokes
+    == draw(:red, "10,10 21,13 30,15") + draw(:blue, "20,5 21,13 20,30")
+}
+
+test "a corner can't be moved near another, or onto one, but 3 cm is enough" {
+  expect moved(zed_path, "40,10 42,38") fails :too_close(point(40, 40), point(42, 38))
+  expect moved(zed_path, "40,10 40,37") succeeds
+
+  // These would shrink a stroke to nothing, lay one on another, and close a loop.
+  expect moved(zed_path, "40,10 10,10") fails :too_close(point(10, 10), point(10, 10))
+  expect moved(zed_path, "10,10 10,40") fails :too_close(point(10, 40), point(10, 40))
+  expect moved(zed_path, "10,10 40,40") fails :too_close(point(40, 40), point(40, 40))
+}
+
+test "a move across, onto or along a stroke is refused, and blames the one that stays put" {
+  path = each("10,10 20,10; 30,5 30,30", "30,5 30,30; 10,10 20,10")
+  way = each("20,10 40,10", "20,10 30,10", "20,10 50,50")
+  expect moved(path, way) fails :in_the_way(line(point(30, 5), point(30, 30)))
+}
+
+test "a move that folds a corner's strokes together is refused, and so is one off the sheet" {
+  expect moved("10,10 20,20 30,10", "20,20 40,10") fails :in_the_way(
+    line(point(10, 10), point(40, 10))
+  )
+  expect moved("10,10 20,20 30,10", "20,20 20,10") succeeds
+  expect moved(zed_path, "40,40 80,40") fails :bad_stroke(_)
 }
