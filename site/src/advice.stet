@@ -52,9 +52,11 @@ pub fn describe_aim(tube: Tube, target: Point, stays_behind: Bool) -> Text {
   }
 }
 
-// Why a stroke couldn't be drawn.
+// Why a stroke couldn't be drawn, or a corner couldn't be moved.
 pub fn explain_flaw(flaw: Flaw) -> Text {
   match flaw {
+    :too_close(one, other) if one == other =>
+      "There's already a corner there, and corners need {bend_gap} cm between them."
     :too_close(one, other) => {
       gap = centimeters(line(one, other).millimeters())
       "Too tight: the two marked corners would be {gap} apart, and they need {bend_gap} cm."

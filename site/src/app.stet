@@ -22,6 +22,7 @@ view Page() {
   <div
     class="workshop dark"
     on.keydown={
+      if event.key == "Escape" { easel.let_go() }
       if @listener.press(event, controls.commands) is some(order) { controls.obey(order) }
     }
   >

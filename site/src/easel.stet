@@ -7,7 +7,7 @@ import ./design { Tint }
 import ./draft { Draft, Electrode, SavedDraft }
 import ./drawing { Flaw, sheet_size }
 import ./drawn { Drawn, Unplayable }
-import ./geometry { Line, line, point }
+import ./geometry { Line, Point, line, point }
 import ./moves { Direction }
 import ./my_signs
 import ./sign
@@ -19,11 +19,12 @@ pub const stride = 5
 pub table Tool | label: Str | electrode: Electrode? {
   pen          | "Pen"      | none
   eraser       | "Erase"    | none
+  move         | "Move"     | none
   place_a      | "Place A"  | :a
   place_b      | "Place B"  | :b
 }
 
-pub data Rejected { attempt: Line, flaw: Flaw }
+pub data Rejected { attempts: List<Line>, flaw: Flaw }
 
 pub live is_open = router.query("sheet") is not none
 
@@ -36,10 +37,15 @@ pub var tint = Tint.pink
 pub var rejected: Rejected? = none
 pub var unplayable: Unplayable? = none
 
+// The corner that Move has picked up. The sheet doesn't change until it's put down.
+pub var held: Point? = none
+
 pub live next_step = match @tool {
   :pen if @sheet.pen is none => "Click to put the pen down."
   :pen => "Click to draw a stroke from the pen. Lift it to start somewhere else."
   :eraser => "Click a stroke to erase it."
+  :move if @held is none => "Click a corner to pick it up."
+  :move => "Click where the corner should go."
   :place_a => "Click the corner where the tube should start."
   :place_b => "Click the corner where the tube should end."
 }
@@ -59,21 +65,30 @@ task start_afresh_on_opening {
 fn load() {
   @sheet = @kept.value.restore()
   @history.clear()
+  let_go()
   clear_marks()
 }
 
 pub fn take_tool(tool: Tool) {
+  let_go()
   @tool = tool
   if tool != :pen { lift_pen() }
 }
 
 pub fn take_tint(tint: Tint) {
   @tint = tint
-  @tool = :pen
+  take_tool(:pen)
 }
 
 pub fn lift_pen() {
   @sheet.lift_pen()
+  @rejected = none
+}
+
+// Leaves the corner that's held where it was.
+pub fn let_go() {
+  if @tool != :move { return }
+  @held = none
   @rejected = none
 }
 
@@ -82,14 +97,25 @@ pub fn aim_at(spot: Spot?) { @pointer = spot }
 // An arrow key moves the aim by a large square, or by one centimeter if `is_fine`.
 pub fn steer(direction: Direction, is_fine: Bool) {
   middle = point(sheet_size / 2, sheet_size / 2)
-  from = @pointer.map(it => draft.nearest_point(it)) else @sheet.pen else middle
+  from = @pointer.map(it => draft.nearest_point(it)) else @sheet.pen else @held else middle
   step = if is_fine { 1 } else { stride }
   to = Spot { x: F64(from.x + step * direction.dx), y: F64(from.y + step * direction.dy) }
   @pointer = Spot(draft.nearest_point(to))
 }
 
+// Enter clicks at the aim. If that picks up a corner, the arrows then count from the corner.
+pub fn confirm() {
+  at = @pointer else return
+  was_holding = @held is not none
+  click(at)
+  if not was_holding and @held is some(corner) { @pointer = Spot(corner) }
+}
+
 // Uses the tool that's in hand.
 pub fn click(at: Spot) {
+  if @held is some(corner) { return put_down(corner, draft.nearest_point(at)) }
+  if @tool == :move { return pick_up(at) }
+
   var next = @sheet
   target = next.aim(at)
   if @tool.electrode is some(which) {
@@ -98,9 +124,25 @@ pub fn click(at: Spot) {
     if next.stroke_near(at) is some(index) { next.erase(index) }
   } else {
     next.draw_to(target, @tint) catch flaw {
-      @rejected = Rejected { attempt: line(next.pen else target, target), flaw }
+      @rejected = Rejected { attempts: [line(next.pen else target, target)], flaw }
       return
     }
+  }
+
+  change_to(next)
+}
+
+fn pick_up(at: Spot) {
+  @held = moves.corner_near(@sheet.drawing.strokes, at)
+  clear_marks()
+}
+
+fn put_down(corner: Point, target: Point) {
+  var next = @sheet
+  next.move_corner(corner, target) catch flaw {
+    attempts = next.drawing.carried_along(corner, target).map(it => it.line)
+    @rejected = Rejected { attempts, flaw }
+    return
   }
 
   change_to(next)
@@ -139,11 +181,13 @@ pub fn play() {
 }
 
 pub fn step_back() {
+  let_go()
   before = copy @sheet
   if @history.undo(edit @sheet) { after_step(before) }
 }
 
 pub fn step_forward() {
+  let_go()
   before = copy @sheet
   if @history.redo(edit @sheet) { after_step(before) }
 }
@@ -156,6 +200,7 @@ fn after_step(before: Draft) {
 
 // Just moving the pen isn't a step of Undo.
 fn change_to(take next: Draft) {
+  let_go()
   before = replace(edit @sheet, next)
   if before.saved() != @sheet.saved() { @history.record(before) }
   after_change()

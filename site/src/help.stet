@@ -44,7 +44,7 @@ pub view DrawingRules() {
     </Rule>
     <p class="rule muted">
       "On the sheet, the arrows aim by {easel.stride} cm, or by 1 cm with Shift. "
-      "Enter clicks there, and Escape lifts the pen."
+      "Enter clicks there, and Escape lifts the pen or lets go of a corner."
     </p>
   </section>
 }

@@ -47,10 +47,10 @@ pub view Fault(refused: Refused) {
   </g>
 }
 
-// The same marks, for a stroke that couldn't be drawn.
+// The same marks, for a stroke that couldn't be drawn or a corner that couldn't be moved.
 pub view Rejection(rejected: Rejected) {
   <g class="fault">
-    <Segment along={rejected.attempt} class="attempt"/>
+    for i, attempt in rejected.attempts key i { <Segment along={attempt} class="attempt"/> }
     match rejected.flaw {
       :too_close(one, other) => <Crowded bend={other} other={one}/>
       :in_the_way(stroke) => {

@@ -112,3 +112,13 @@ pub fn shelved(tab: BrowserTab) -> List<Text> {
     "{tab.texts(css("{row} .name"))[0]} {tab.count(css("{row} .earned"))}"
   })
 }
+
+// The strokes of one class on the sheet, in order, as in "10,10 40,10; 40,10 10,40".
+pub fn lines_shown(tab: BrowserTab, class: Str = "stroke") -> Text {
+  List
+    .filled_by(tab.count(css("#sheet .{class}")), i => {
+      one = "#sheet :nth-child({i + 1} of .{class})"
+      "{drawn(tab, one, names: "x1 y1")} {drawn(tab, one, names: "x2 y2")}"
+    })
+    .join("; ")
+}

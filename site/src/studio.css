@@ -23,6 +23,9 @@
 .corner { fill: var(--paper); stroke: var(--pencil); stroke-width: 0.18; }
 .pen { fill-opacity: 0.45; stroke: var(--pencil); stroke-width: 0.15; }
 .next-stroke { stroke-width: 0.9; opacity: 0.35; }
+.held { fill: #fff; fill-opacity: 0.5; stroke: #e8690b; stroke-width: 0.35; }
+.lifted { opacity: 0.25; }
+.carried { stroke-width: 0.9; }
 .target { fill: none; stroke: var(--pencil); stroke-width: 0.25; }
 .doomed { stroke: var(--blackout); stroke-width: 1.6; opacity: 0.45; }
 

@@ -47,7 +47,13 @@ view DrawingSheet() {
     <Paper/>
     <path class="beyond" d="M-200-200H400V400H-200ZM0 0H{sheet_size}V{sheet_size}H0Z"/>
     for i, stroke in sheet.drawing.strokes key i {
-      <Segment along={stroke.line} class="stroke" stroke={stroke.tint.color}/>
+      is_held = easel.held is some(corner) and stroke.line.ends_at(corner)
+      <Segment
+        along={stroke.line}
+        class="stroke"
+        class.lifted={is_held}
+        stroke={stroke.tint.color}
+      />
     }
     for i, corner in corners_of(sheet.drawing.strokes) key i {
       <Ring at={corner} radius={0.42} class="corner"/>
@@ -56,6 +62,7 @@ view DrawingSheet() {
     if sheet.pen is some(pen) {
       <Ring at={pen} radius={2.2} class="pen" fill={easel.tint.color}/>
     }
+    if easel.held is some(corner) { <Ring at={corner} radius={2.2} class="held"/> }
     for which in draft.Electrode.all {
       spot = sheet.electrode(which) else continue
       <Electrode spot={spot} letter={which.name.upper_ascii()}/>
@@ -71,7 +78,13 @@ view DrawingSheet() {
 view Aim(pointer: Spot) {
   sheet = easel.sheet
 
-  if easel.tool == :eraser {
+  if easel.held is some(corner) {
+    target = draft.nearest_point(pointer)
+    for i, stroke in sheet.drawing.carried_along(corner, target) key i {
+      <Segment along={stroke.line} class="carried" stroke={stroke.tint.color}/>
+    }
+    <Ring at={target} radius={1.9} class="target"/>
+  } else if easel.tool == :eraser {
     if sheet.stroke_near(pointer) is some(index) {
       <Segment along={sheet.drawing.strokes[index].line} class="doomed"/>
     }
@@ -93,7 +106,7 @@ fn describe_aim(pointer: Spot) -> Text {
     return "The stroke from {from.x} across, {from.y} down to {to.x} across, {to.y} down."
   }
 
-  target = sheet.aim(pointer)
+  target = if easel.held is none { sheet.aim(pointer) } else { draft.nearest_point(pointer) }
   place = "{target.x} across, {target.y} down"
   if sheet.drawing.has_corner(target) { "{place}: a corner." } else { "{place}." }
 }
@@ -105,7 +118,7 @@ fn take_key(event: KeyEvent) {
     "ArrowRight" => easel.steer(:right, is_fine: event.shift)
     "ArrowUp" => easel.steer(:up, is_fine: event.shift)
     "ArrowDown" => easel.steer(:down, is_fine: event.shift)
-    "Enter" | " " => if easel.pointer is some(pointer) { easel.click(pointer) }
+    "Enter" | " " => easel.confirm()
     "Escape" => easel.lift_pen()
     else => return
   }

@@ -1,0 +1,186 @@
+// The Move tool, on the page.
+import test_tabs { BrowserTab, css, open_tab }
+import ./design { draw }
+import ./playing {
+  advice_text, click_along, draw_along, draw_zed, drawn, electrodes, lay_out, layers, lines_shown,
+  play_as, prices, shelved,
+}
+import ./samples { zed_path }
+
+with test_tabs
+
+// A path such as "10,10 40,10 10,40", as `lines_shown` would give it.
+fn lines_of(path: Str) -> Text {
+  draw(:pink, path)
+    .map(it => "{it.line.from.x},{it.line.from.y} {it.line.to.x},{it.line.to.y}")
+    .join("; ")
+}
+
+fn shows(tab: BrowserTab, path: Str) -> Bool { lines_shown(tab) == lines_of(path) }
+
+fn is_holding(tab: BrowserTab) -> Bool { tab.count(css(".held")) == 1 }
+
+fn take_move_to_zed() -> BrowserTab {
+  tab = open_tab("/?sheet")
+  draw_along(tab, zed_path)
+  tab.click("Move")
+  tab
+}
+
+fn press_keys(tab: BrowserTab, keys: Str) {
+  for key in keys.words() { tab.press(key) }
+}
+
+test "two clicks move a corner, as one step of Undo that survives a reload" {
+  set_time_limit(120s)
+  tab = take_move_to_zed()
+  draw_along(tab, "41,11 50,14")
+  expect shows(tab, "10,10 50,14 10,40 40,40") and electrodes(tab) == "10 40, 50 14"
+  expect tab.attribute("Move", "aria-pressed") == "true" and not is_holding(tab)
+  tab.click("Undo")
+  expect shows(tab, zed_path) and electrodes(tab) == "10 40, 40 10"
+  tab.click("Redo")
+  tab.reload()
+  expect shows(tab, "10,10 50,14 10,40 40,40")
+}
+
+test "a crossing can be nudged by 1 cm, and its four strokes are previewed and keep their colors" {
+  set_time_limit(120s)
+  tab = open_tab("/?sheet")
+  tab.click("red")
+  draw_along(tab, "10,10 30,15;")
+  tab.click("blue")
+  draw_along(tab, "20,5 20,30")
+  tab.click("Move")
+  draw_along(tab, "20,13")
+  tab.point_at(css("#sheet"), 21.0, 13.0)
+  expect shows(tab, "10,10 20,13 30,15; 20,5 20,13 20,30") and drawn(tab, ".held") == "20,13"
+  expect lines_shown(tab, class: "carried[stroke='#ff4d42']") == lines_of("10,10 21,13 30,15")
+  expect lines_shown(tab, class: "carried[stroke='#2cb9ff']") == lines_of("20,5 21,13 20,30")
+
+  draw_along(tab, "21,13")
+  expect shows(tab, "10,10 21,13 30,15; 20,5 21,13 20,30") and tab.count(css(".carried")) == 0
+  expect lines_shown(tab, class: "stroke[stroke='#ff4d42']") == lines_of("10,10 21,13 30,15")
+  expect lines_shown(tab, class: "stroke[stroke='#2cb9ff']") == lines_of("20,5 21,13 20,30")
+}
+
+test "bare paper, Escape and putting a corner back make no step, and a corner stays on the sheet" {
+  set_time_limit(120s)
+  tab = take_move_to_zed()
+  draw_along(tab, "60,60")
+  expect not is_holding(tab)
+  draw_along(tab, "40,10")
+  expect is_holding(tab)
+  tab.press("escape")
+  expect not is_holding(tab)
+  draw_along(tab, "40,10 40,10")
+  expect shows(tab, zed_path) and not is_holding(tab)
+  tab.click("Undo")
+  expect shows(tab, "10,10 40,10 10,40")
+
+  // Putting one back doesn't forget what there is to redo, either.
+  draw_along(tab, "40,10 40,10")
+  tab.click("Redo")
+  draw_along(tab, "40,40 80,40")
+  expect shows(tab, "10,10 40,10 10,40 79,40")
+}
+
+test "a sign with a corner moved is another sign, and moving it back brings back its best" {
+  set_time_limit(120s)
+  tab = open_tab("/")
+  draw_zed(tab)
+  click_along(tab, "40,10 10,40 40,40")
+  expect prices(tab) == ["$4.00", "$4.00", "$4.00"]
+  tab.click("Edit Zed")
+  tab.click("Move")
+  draw_along(tab, "40,40 40,50")
+  tab.click("Play it")
+  expect electrodes(tab) == "10 10, 40 50" and prices(tab) == ["$0.00", "$4.00"]
+  expect layers(tab) == (0, 0) and not tab.is_visible("Your best") and shelved(tab) == ["Zed 0"]
+
+  tab.click("Edit Zed")
+  tab.click("Move")
+  draw_along(tab, "40,50 40,40")
+  tab.click("Play it")
+  expect tab.is_visible("Your best") and prices(tab) == ["$4.00", "$4.00", "$4.00"]
+  expect shelved(tab) == ["Zed 3"]
+}
+
+test "the keyboard alone moves a corner, and its arrows count from the corner" {
+  tab = open_tab("/?sheet")
+  lay_out(tab, zed_path)
+  tab.press_in("Move", "enter")
+  tab.focus(css("#sheet"))
+  press_keys(tab, "left right enter down enter")
+  expect shows(tab, "10,10 40,10 10,40 40,45")
+
+  press_keys(tab, "shift+left shift+up enter shift+right")
+  expect tab.texts(css("#aim")) == ["41 across, 45 down."]
+  tab.press("enter")
+  expect shows(tab, "10,10 40,10 10,40 41,45")
+}
+
+test "a refused move is explained and marked, and the corner stays in hand" {
+  set_time_limit(120s)
+  tab = take_move_to_zed()
+  draw_along(tab, "40,40 42,10")
+  expect advice_text(tab).ends_with("corners would be 2.0 cm apart, and they need 3 cm.")
+  expect drawn(tab, ".other-bend") == "40,10" and drawn(tab, ".new-bend") == "42,10"
+  draw_along(tab, "10,40")
+  expect advice_text(tab).starts_with("There's already a corner there")
+  draw_along(tab, "20,5")
+  expect advice_text(tab).starts_with("The marked stroke is in the way.")
+  expect lines_shown(tab, class: "obstacle") == "10,10 40,10"
+  expect lines_shown(tab, class: "attempt") == "10,40 20,5" and shows(tab, zed_path)
+
+  draw_along(tab, "50,50")
+  expect shows(tab, "10,10 40,10 10,40 50,50") and tab.count(css(".fault")) == 0
+  tab.click("Undo")
+  expect shows(tab, zed_path)
+}
+
+test "whatever lets go of a corner leaves it unmoved, and the next click doesn't put it down" {
+  set_time_limit(120s)
+  tab = open_tab("/?sheet")
+  lay_out(tab, zed_path)
+  play_as(tab, "Zed")
+  tab.back()
+
+  // Clear goes last. Until Edit, there's nothing to undo or redo.
+  ways = "escape ctrl+z ctrl+shift+z Pen Erase Move green edit leave other-tab reload Clear"
+  for way in ways.words() {
+    tab.press_in("Move", "enter")
+    tab.focus(css("#sheet"))
+    press_keys(tab, "{"left ".repeat(16)} {"down ".repeat(16)} {"up ".repeat(8)} right right enter")
+    expect drawn(tab, ".held") == "10,40"
+    tab.press("down")
+    match way {
+      "escape" | "ctrl+z" | "ctrl+shift+z" => tab.press_in("Move", way)
+      "edit" => tab.click("Edit Zed")
+      "leave" => {
+        tab.click(css(".name", text: "Heart"))
+        tab.back()
+      }
+      "other-tab" => lay_out(tab, zed_path)
+      "reload" => tab.reload()
+      else => tab.click(way)
+    }
+
+    expect not is_holding(tab) and tab.count(css(".carried")) == 0
+    tab.press_in(css("#sheet"), "enter")
+    if way == "Clear" { tab.click("Undo") }
+    expect tab.count(css(".stroke")) == 3 and tab.count(css(".corner[cx='10'][cy='40']")) == 1
+  }
+}
+
+test "Undo and Redo let go of a corner, and take their step" {
+  set_time_limit(120s)
+  tab = take_move_to_zed()
+  draw_along(tab, "40,40")
+  tab.click("Undo")
+  expect shows(tab, "10,10 40,10 10,40") and not is_holding(tab)
+  draw_along(tab, "10,40")
+  expect is_holding(tab)
+  tab.click("Redo")
+  expect shows(tab, zed_path) and not is_holding(tab)
+}
