@@ -16,6 +16,9 @@ import ./spot { Spot }
 // How far an arrow key moves the aim, in centimeters. That's one of the paper's large squares.
 pub const stride = 5
 
+// A press that strays this many centimeters is a drag. It's under 1, so that a drag can nudge.
+const wobble = 0.8
+
 pub table Tool | label: Str | electrode: Electrode? {
   pen          | "Pen"      | none
   eraser       | "Erase"    | none
@@ -25,6 +28,8 @@ pub table Tool | label: Str | electrode: Electrode? {
 }
 
 pub data Rejected { attempts: List<Line>, flaw: Flaw }
+
+data Press { at: Spot, is_dragging: Bool = false }
 
 pub live is_open = router.query("sheet") is not none
 
@@ -40,11 +45,14 @@ pub var unplayable: Unplayable? = none
 // The corner that Move has picked up. The sheet doesn't change until it's put down.
 pub var held: Point? = none
 
+var pressed: Press? = none
+
 pub live next_step = match @tool {
   :pen if @sheet.pen is none => "Click to put the pen down."
   :pen => "Click to draw a stroke from the pen. Lift it to start somewhere else."
   :eraser => "Click a stroke to erase it."
-  :move if @held is none => "Click a corner to pick it up."
+  :move if @held is none => "Click a corner to pick it up, or drag it."
+  :move if @pressed?.is_dragging == true => "Let go where the corner should be."
   :move => "Click where the corner should go."
   :place_a => "Click the corner where the tube should start."
   :place_b => "Click the corner where the tube should end."
@@ -85,11 +93,33 @@ pub fn lift_pen() {
   @rejected = none
 }
 
-// Leaves the corner that's held where it was.
+// Leaves the corner that's held where it was. A press that's under way does nothing more.
 pub fn let_go() {
   if @tool != :move { return }
   @held = none
+  @pressed = none
   @rejected = none
+}
+
+pub fn press(at: Spot) { @pressed = Press { at } }
+
+// A drag picks up the corner that it began on, unless one is held already.
+pub fn slide(to: Spot) {
+  start = @pressed?.at else return
+  if @tool != :move or @held is not none or start.distance(to) < wobble { return }
+  pick_up(start)
+  @pressed = @held.map(_ => Press { at: start, is_dragging: true })
+}
+
+pub fn release(at: Spot) {
+  if @pressed is none { return }
+  click(at)
+  drop_press()
+}
+
+// A drag holds its corner only for as long as it lasts.
+pub fn drop_press() {
+  if @pressed.take()?.is_dragging == true { @held = none }
 }
 
 pub fn aim_at(spot: Spot?) { @pointer = spot }

@@ -1,6 +1,6 @@
 // The Move tool, on the page.
-import test_tabs { BrowserTab, css, open_tab }
-import ./design { draw }
+import test_tabs { BrowserTab, css, open_blank_tab, open_tab }
+import ./design { draw, points }
 import ./playing {
   advice_text, click_along, draw_along, draw_zed, drawn, electrodes, lay_out, layers, lines_shown,
   play_as, prices, shelved,
@@ -183,4 +183,130 @@ test "Undo and Redo let go of a corner, and take their step" {
   expect is_holding(tab)
   tab.click("Redo")
   expect shows(tab, zed_path) and not is_holding(tab)
+}
+
+// Presses the mouse at the start of a path, and follows it without letting go.
+fn drag_along(tab: BrowserTab, path: Str) {
+  for i, spot in points(path) {
+    tab.point_at(css("#sheet"), F64(spot.x), F64(spot.y))
+    if i == 0 { tab.pointer_down() }
+  }
+}
+
+test "a drag is one step, and takes along an electrode only if it was placed" {
+  set_time_limit(120s)
+  tab = take_move_to_zed()
+  draw_along(tab, "10,40 15,40")
+  expect electrodes(tab) == "10 10, 40 10"
+  tab.click("Place B")
+  draw_along(tab, "40,40")
+  tab.click("Move")
+  drag_along(tab, "40,40 35,45 30,50")
+  expect lines_shown(tab, class: "carried") == "15,40 30,50" and electrodes(tab) == "10 10, 40 40"
+  tab.pointer_up()
+  expect shows(tab, "10,10 40,10 15,40 30,50") and electrodes(tab) == "10 10, 30 50"
+  expect not is_holding(tab)
+  tab.click("Undo")
+  expect shows(tab, "10,10 40,10 15,40 40,40") and electrodes(tab) == "10 10, 40 40"
+}
+
+test "a drag can nudge a corner by 1 cm, but a shaky click only picks it up" {
+  set_time_limit(120s)
+  tab = take_move_to_zed()
+  drag_along(tab, "40,10 41,10")
+  tab.pointer_up()
+  drag_along(tab, "41,41")
+  tab.point_at(css("#sheet"), 41.6, 41.0)
+  tab.pointer_up()
+  expect shows(tab, "10,10 41,10 10,40 40,40") and drawn(tab, ".held") == "40,40"
+
+  // The second click goes where it ends, however far it slides.
+  drag_along(tab, "10,10 50,50")
+  tab.pointer_up()
+  expect shows(tab, "10,10 41,10 10,40 50,50")
+}
+
+test "a drag that misses, comes back, is refused or is called off makes no step" {
+  set_time_limit(120s)
+  tab = take_move_to_zed()
+  for path in ["60,60 40,40", "40,40 50,50 40,40", "40,40 50,50 50,88", "40,40 20,5"] {
+    drag_along(tab, path)
+    tab.pointer_up()
+    expect shows(tab, zed_path) and not is_holding(tab)
+  }
+
+  expect lines_shown(tab, class: "obstacle") == "10,10 40,10"
+  for key in ["escape", "ctrl+shift+z", "enter"] {
+    drag_along(tab, "40,40 50,50")
+    expect is_holding(tab)
+    tab.press_in("Pen", key)
+    tab.point_at(css("#sheet"), 40.0, 10.0)
+    tab.pointer_up()
+    expect shows(tab, zed_path) and tab.count(css(".held, .pen, .fault")) == 0
+  }
+
+  tab.click("Undo")
+  expect shows(tab, "10,10 40,10 10,40")
+}
+
+fn take_move_on_a_phone(path: Str) -> BrowserTab {
+  tab = open_blank_tab()
+  tab.add_touch_screen()
+  tab.resize(390, 800)
+  tab.visit("/?sheet")
+  lay_out(tab, path)
+  tab.tap("Move")
+  tab
+}
+
+fn slide_finger(tab: BrowserTab, path: Str) {
+  for i, spot in points(path) {
+    (x, y) = (F64(spot.x), F64(spot.y))
+    if i == 0 { tab.finger_down(css("#sheet"), x, y) } else { tab.finger_move(css("#sheet"), x, y) }
+  }
+}
+
+test "a finger drags a corner without scrolling the page, or moves it with two taps" {
+  set_time_limit(120s)
+  tab = take_move_on_a_phone("10,10 40,10 10,40 40,45")
+  before = tab.bounding_box(css("#sheet"))
+
+  // The page is at its top, so it's the way back up that could scroll it.
+  slide_finger(tab, "40,45 60,60 60,20 60,60")
+  expect tab.bounding_box(css("#sheet")) == before
+  expect lines_shown(tab, class: "carried") == "10,40 60,60"
+  tab.finger_up()
+  expect shows(tab, "10,10 40,10 10,40 60,60")
+
+  for path in ["41,11", "50,14", "60,60 81,40"] {
+    slide_finger(tab, path)
+    tab.finger_up()
+  }
+
+  expect shows(tab, "10,10 50,14 10,40 79,40") and tab.bounding_box(css("#sheet")) == before
+
+  // With another tool, a finger scrolls as it always has.
+  tab.tap("Pen")
+  slide_finger(tab, "60,60 60,20")
+  tab.finger_up()
+  expect tab.bounding_box(css("#sheet")).y < before.y
+}
+
+test "an interrupted touch or a second finger ends a drag, with the corner unmoved" {
+  set_time_limit(120s)
+  tab = take_move_on_a_phone(zed_path)
+  slide_finger(tab, "40,40 60,60")
+  expect is_holding(tab)
+  if each(true, false) {
+    tab.cancel_touch()
+  } else {
+    tab.finger_down(css("#sheet"), 10.0, 10.0, finger: 2)
+    tab.finger_up()
+    tab.finger_up(finger: 2)
+  }
+
+  expect shows(tab, zed_path) and not is_holding(tab) and tab.is_disabled("Undo")
+  slide_finger(tab, "40,40 50,50")
+  tab.finger_up()
+  expect shows(tab, "10,10 40,10 10,40 50,50")
 }

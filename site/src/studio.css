@@ -1,6 +1,6 @@
 .frame { position: relative; flex: 1; min-height: 20rem; }
 
-/* A finger only taps here, so it's left free to scroll and zoom the page. */
+/* Most tools only need a tap, so a finger is left free to scroll and zoom the page. */
 #sheet {
   position: absolute;
   inset: 0;
@@ -16,6 +16,7 @@
   -webkit-tap-highlight-color: transparent;
 }
 
+#sheet.moving { touch-action: pinch-zoom; }
 #sheet:focus-visible { outline: 3px solid var(--neon-pink); outline-offset: -3px; }
 
 .beyond { fill: var(--panel); fill-rule: evenodd; }

@@ -10,6 +10,9 @@ import ./marks { Rejection, Ring }
 import ./pattern { Electrode, Paper, Segment }
 import ./spot { Spot }
 
+// A corner that's dragged to the sheet's edge may go this many centimeters past it, and still land.
+const overshoot = 2.2
+
 pub view Studio() {
   <div class="frame"><DrawingSheet/></div>
   <Tools/>
@@ -18,29 +21,35 @@ pub view Studio() {
 view DrawingSheet() {
   // Several fingers are more likely a pinch or a palm than a click.
   var pointers_down = Set<Int>()
-  var is_clicking = false
 
   sheet = easel.sheet
 
   <svg
     id="sheet"
     viewBox="0 0 {sheet_size} {sheet_size}"
+    class.moving={easel.tool == :move}
     role="application"
     tabindex="0"
     aria-label="The drawing sheet. Aim with the arrow keys, and press Enter to click there."
     on.keydown={take_key(event)}
     on.pointerdown={
       @pointers_down.add(event.id)
-      @is_clicking = event.button == 0 and @pointers_down.size == 1
-    }
-    on.pointerup={
-      if @pointers_down.swap_remove(event.id) and @is_clicking and is_inside(event) {
-        easel.click(on_paper(sheet_size, sheet_size, event))
+      if event.button == 0 and @pointers_down.size == 1 {
+        easel.press(on_sheet(event))
+      } else {
+        easel.drop_press()
       }
     }
-    on.pointermove={easel.aim_at(on_paper(sheet_size, sheet_size, event))}
+    on.pointerup={
+      if not @pointers_down.swap_remove(event.id) { return }
+      if is_in_reach(event) { easel.release(on_sheet(event)) } else { easel.drop_press() }
+    }
+    on.pointermove={
+      if @pointers_down.has(event.id) { easel.slide(on_sheet(event)) }
+      easel.aim_at(if easel.held is none or is_in_reach(event) { on_sheet(event) } else { none })
+    }
     on.pointerleave={
-      @pointers_down.swap_remove(event.id)
+      if @pointers_down.swap_remove(event.id) { easel.drop_press() }
       easel.aim_at(none)
     }
   >
@@ -72,6 +81,15 @@ view DrawingSheet() {
   <p class="sr-only" id="aim" aria-live="polite">
     if easel.pointer is some(pointer) { {describe_aim(pointer)} }
   </p>
+}
+
+fn on_sheet(event: PointerEvent) -> Spot { on_paper(sheet_size, sheet_size, event) }
+
+// Whether letting go here would count as a click.
+fn is_in_reach(event: PointerEvent) -> Bool {
+  at = on_sheet(event)
+  is_near = [at.x, at.y].all(it => -overshoot <= it <= F64(sheet_size) + overshoot)
+  is_inside(event) or (easel.held is not none and is_near)
 }
 
 // What a click would do.
