@@ -181,3 +181,34 @@ test "deleting one of twelve signs leaves the other eleven, with their stars" {
   tab.reload()
   expect shelved(tab) == [0, 1, 2, 3, 5, 6, 7, 8, 9, 10, 11].map(it => "Sign {it} 3")
 }
+
+// The gaps left of, above, right of and below the one thumbnail's lines, in percent of its size.
+fn thumbnail_gaps(tab: BrowserTab) -> List<F64> {
+  frame = tab.bounding_box(css("nav li svg"))
+  var gaps: List<F64> = [100.0, 100.0, 100.0, 100.0]
+  for box in tab.bounding_boxes(css("nav li line")) {
+    (left, top) = (box.x - frame.x, box.y - frame.y)
+    around = [left, top, frame.width - left - box.width, frame.height - top - box.height]
+    for i, gap in around { gaps[i] = min(gaps[i], 100.0 * gap / frame.width) }
+  }
+
+  gaps
+}
+
+test "a thumbnail has its drawing in the middle, and nearly fills its space" {
+  set_time_limit(120s)
+  tab = open_tab("/?sheet")
+  tab.resize(each(1280, 390), 800)
+  draw_along(tab, "5,5 15,5 15,15 5,15 5,5")
+  play_as(tab, "Square")
+  expect thumbnail_gaps(tab).map(it => it.round()) == [5.0, 5.0, 5.0, 5.0]
+
+  for (path, gaps) in [
+    ("10,10 13,10", [5.0, 50.0, 5.0, 50.0]),
+    ("79,70 79,79", [50.0, 5.0, 50.0, 5.0]),
+    ("1,1 40,79", [27.0, 5.0, 27.0, 5.0]),
+  ] {
+    stock(tab, [drawn_sign(path, "Line")])
+    expect thumbnail_gaps(tab).map(it => it.round()) == gaps
+  }
+}

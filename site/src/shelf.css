@@ -37,7 +37,8 @@ h2 { margin-bottom: 0.4rem; font-size: 1rem; }
 ul { display: grid; gap: 0.6rem; margin: 0; padding: 0; list-style: none; }
 li { display: grid; grid-template-rows: 1fr auto; margin: 0; border-radius: 14px; background: var(--panel); }
 li a { grid-template-rows: 1fr minmax(1.2em, auto); }
-li svg { align-self: center; width: 3.4rem; height: 3.4rem; stroke-width: 2.2; }
+li svg { align-self: center; width: 3.4rem; height: 3.4rem; stroke-width: 1.5px; }
+li :global(line) { vector-effect: non-scaling-stroke; }
 li .name { overflow: hidden; overflow-wrap: anywhere; white-space: pre-wrap; line-height: 1.2; }
 .actions { display: grid; grid-template-columns: 1fr 1fr; padding: 0.2rem; }
 

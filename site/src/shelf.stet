@@ -55,7 +55,7 @@ view MySign(entry: Entry) {
 
   <li>
     <a href={sign.address_of(entry.sign)} aria-current={if bench.chosen.key == entry.id { "page" }}>
-      <Thumbnail design={@design}/>
+      <Thumbnail design={@design} is_fitted={true}/>
       <span class="name">{entry.sign.name}</span>
       if @par is not none { <Stars rating={@rating}/> }
     </a>
@@ -90,12 +90,30 @@ action delete_if_sure(entry: Entry) {
   if is_sure { my_signs.delete(entry.id) }
 }
 
-view Thumbnail(design: Design) {
-  <svg viewBox="0 0 {design.width} {design.height}" aria-hidden="true">
+// A picture fills its sheet, but a drawing may be anywhere on its own, and has to be fitted.
+view Thumbnail(design: Design, is_fitted: Bool = false) {
+  <svg
+    viewBox={if is_fitted { square_around(design) } else { "0 0 {design.width} {design.height}" }}
+    aria-hidden="true"
+  >
     for i, stroke in design.strokes key i {
       <Segment along={stroke.line} stroke={stroke.tint.color}/>
     }
   </svg>
+}
+
+// A viewBox with the strokes in its middle, and a little room for their thickness.
+fn square_around(design: Design) -> Text {
+  var left = design.width, top = design.height, right = 0, bottom = 0
+  for corner in design.corners() {
+    (left, right) = (min(left, corner.x), max(right, corner.x))
+    (top, bottom) = (min(top, corner.y), max(bottom, corner.y))
+  }
+
+  side = 1.1 * F64(max(right - left, bottom - top))
+  [(F64(left + right) - side) / 2.0, (F64(top + bottom) - side) / 2.0, side, side]
+    .map(it => it.to_fixed(2))
+    .join(" ")
 }
 
 view WordForm() {
