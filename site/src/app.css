@@ -42,13 +42,14 @@ aside { grid-area: bill; display: grid; align-content: start; gap: 0.75rem; }
 
 @media (max-width: 66rem) {
   .workshop {
-    grid-template: "header" auto "shelf" auto "main" auto "bill" 1fr / minmax(0, 1fr);
+    grid-template: "header" auto "shelf" auto "main" auto / minmax(0, 1fr);
+    align-content: start;
     gap: 0.6rem;
     padding: 0.6rem;
   }
 
   header p { display: none; }
-  aside { grid-template-columns: repeat(auto-fit, minmax(15rem, 1fr)); }
+  aside { grid-area: auto; grid-template-columns: repeat(auto-fit, minmax(15rem, 1fr)); }
 }
 
 @media (max-width: 30rem) {

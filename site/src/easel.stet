@@ -189,7 +189,9 @@ pub fn edit_sign(entry: Entry) {
   next.editing = entry.id
   change_to(next)
   @tool = :pen
-  if not @is_open { router.push("/?sheet") }
+
+  // On a phone, the sign's Edit button is below the sheet.
+  if @is_open { Window.scroll_into_view("sheet") } else { router.push("/?sheet") }
 }
 
 pub fn rename(name: Str) {

@@ -212,3 +212,39 @@ test "a thumbnail has its drawing in the middle, and nearly fills its space" {
     expect thumbnail_gaps(tab).map(it => it.round()) == gaps
   }
 }
+
+test "on a phone, twelve signs leave the board and the sheet as high as they are with none" {
+  set_time_limit(120s)
+  (address, paper) = each(("/", css("#board")), ("/?sheet", css("#sheet")))
+  tab = open_tab(address)
+  tab.resize(390, 800)
+  before = tab.bounding_box(paper)
+  stock(tab, twelve_signs())
+  expect shelved(tab).size == 12 and tab.bounding_box(paper) == before
+  expect before.y + before.height <= 800.0 and not tab.overflows_horizontally(css("html"))
+
+  strip = tab.bounding_box(css("nav section"))
+  for part in tab.bounding_boxes(css("main, aside")) { expect not part.overlaps(strip) }
+  for tool in tab.bounding_boxes(css("main button")) {
+    expect tool.x >= 0.0 and tool.x + tool.width <= 390.0
+  }
+
+  expect not tab.overflows_horizontally(css("main"))
+}
+
+test "on a phone, a sign that's chosen or edited from under the board comes into view" {
+  set_time_limit(120s)
+  tab = open_tab("/")
+  tab.resize(390, 800)
+  stock(tab, twelve_signs())
+  for (target, paper) in [
+    (css(".name", text: "Sign 11"), css("#board")),
+    ("Edit Sign 0", css("#sheet")),
+    ("Edit Sign 7", css("#sheet")),
+  ] {
+    tab.scroll_by(css("main"), 0.0, 2000.0)
+    tab.click(target)
+    box = tab.bounding_box(paper)
+    expect box.y >= 0.0 and box.y + box.height <= 800.0
+  }
+}

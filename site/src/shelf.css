@@ -1,10 +1,17 @@
-nav { grid-area: shelf; display: grid; align-content: start; gap: 0.6rem; outline: none; }
+nav, .choices {
+  display: grid;
+  grid-template-columns: minmax(0, 1fr);
+  align-content: start;
+  gap: 0.6rem;
+}
+
+nav, section { outline: none; }
 
 /* A long shelf scrolls by itself, so that it doesn't stretch the board. The padding is for a glow. */
 @media not (max-width: 66rem) {
   nav {
+    grid-area: shelf;
     contain: size;
-    grid-template-columns: minmax(0, 1fr);
     overflow-y: auto;
     scrollbar-width: thin;
     margin: -0.5rem -0.75rem;
@@ -53,7 +60,9 @@ form button { width: 100%; }
 input { width: 100%; text-transform: uppercase; }
 
 @media (max-width: 66rem) {
-  nav { grid-template-columns: repeat(4, minmax(0, 1fr)); gap: 0.4rem; }
+  /* My signs takes the page's first free row, which is under the board. */
+  nav { display: contents; }
+  .choices { grid-area: shelf; grid-template-columns: repeat(4, minmax(0, 1fr)); gap: 0.4rem; }
   a {
     grid-template-columns: 1fr;
     justify-items: center;
@@ -63,7 +72,6 @@ input { width: 100%; text-transform: uppercase; }
   }
   svg { grid-row: auto; width: 2.4rem; height: 2.4rem; stroke-width: 2.2; }
 
-  section { grid-column: 1 / -1; }
   ul { grid-auto-flow: column; grid-auto-columns: 9.5rem; gap: 0.4rem; overflow-x: auto; }
   li a { grid-template-columns: auto 1fr; justify-items: start; }
   li svg { grid-row: span 2; width: 2.4rem; height: 2.4rem; }

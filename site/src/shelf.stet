@@ -15,27 +15,29 @@ import ./stars { Stars }
 
 pub view Shelf() {
   <nav aria-label="Signs" tabindex="-1">
-    if bench.link_problem is some(reason) {
-      <p class="alert danger" role="alert">
-        "That link's sign can't be opened. {reason.explanation()}"
-      </p>
-    }
-    for picture in Picture.all {
-      <a
-        href="/?sign={picture.name}"
-        aria-current={if bench.chosen.key == picture.title and not easel.is_open { "page" }}
-      >
-        <Thumbnail design={picture.design()}/>
-        <span class="name">{picture.title}</span>
-        <Stars rating={bench.stars_for(picture)}/>
+    <div class="choices">
+      if bench.link_problem is some(reason) {
+        <p class="alert danger" role="alert">
+          "That link's sign can't be opened. {reason.explanation()}"
+        </p>
+      }
+      for picture in Picture.all {
+        <a
+          href="/?sign={picture.name}"
+          aria-current={if bench.chosen.key == picture.title and not easel.is_open { "page" }}
+        >
+          <Thumbnail design={picture.design()}/>
+          <span class="name">{picture.title}</span>
+          <Stars rating={bench.stars_for(picture)}/>
+        </a>
+      }
+      <WordForm/>
+      <a class="draw" href="/?sheet" aria-current={if easel.is_open { "page" }}>
+        <Icon name={icons.pencil}/>"Draw your own"
       </a>
-    }
-    <WordForm/>
-    <a class="draw" href="/?sheet" aria-current={if easel.is_open { "page" }}>
-      <Icon name={icons.pencil}/>"Draw your own"
-    </a>
+    </div>
     if not my_signs.shown.is_empty() {
-      <section aria-label="My signs">
+      <section aria-label="My signs" tabindex="-1">
         <h2>"My signs"</h2>
         <ul>
           for entry in my_signs.shown { <MySign entry={entry}/> }

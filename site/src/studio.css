@@ -9,6 +9,7 @@
   border-radius: 14px;
   background: var(--lamplit-paper);
   stroke-linecap: round;
+  scroll-margin: 0.6rem;
   cursor: crosshair;
   touch-action: manipulation;
   user-select: none;
