@@ -1,11 +1,14 @@
 // The Move tool, on the page.
+import json
+import random
 import test_tabs { BrowserTab, css, open_blank_tab, open_tab }
-import ./design { draw, points }
+import ./design { corners_of, draw, points }
+import ./drawing { Drawing }
 import ./playing {
   advice_text, click_along, draw_along, draw_zed, drawn, electrodes, lay_out, layers, lines_shown,
   play_as, prices, shelved,
 }
-import ./samples { zed_path }
+import ./samples { dashes, sketched, star_path, zed_path }
 
 with test_tabs
 
@@ -309,4 +312,71 @@ test "an interrupted touch or a second finger ends a drag, with the corner unmov
   slide_finger(tab, "40,40 50,50")
   tab.finger_up()
   expect shows(tab, "10,10 40,10 10,40 50,50")
+}
+
+test "the five tools fit the narrowest phone" {
+  tab = open_tab("/?sheet")
+  tab.resize(320, 700)
+  expect not tab.overflows_horizontally(css("main"))
+}
+
+test "a corner of the largest drawing can be moved" {
+  set_time_limit(120s)
+  tab = open_tab("/?sheet")
+  lay_out(tab, dashes(80))
+  tab.click("Move")
+  draw_along(tab, "71,69 79,79")
+  expect shows(tab, "{dashes(79)}; 67,67 79,79")
+}
+
+// The ticket's words for a move, on a save. It's none if the move should be refused.
+fn model(before: SavedDraft, from: Point, to: Point) -> SavedDraft? {
+  if to != from and corners_of(before.strokes).has(to) { return none }
+  var after = copy before
+  for edit stroke in after.strokes {
+    ends = [stroke.line.from, stroke.line.to].map(it => if it == from { to } else { it })
+    stroke.line = line(ends[0], ends[1])
+  }
+
+  if before.placed_a == from { after.placed_a = to }
+  if before.placed_b == from { after.placed_b = to }
+  _ = Drawing(after.strokes) catch _ { return none }
+  after
+}
+
+fn saved_in(tab: BrowserTab) -> SavedDraft {
+  json.decode<SavedDraft>(tab.stored(:local, "draft") else panic("nothing was saved"))
+}
+
+test "random moves agree with a plain model, and each Undo gives back exactly what there was" {
+  set_time_limit(120s)
+  var rng = random.new(each(0..3)), start = Draft(sketched(star_path, tint: :amber))
+  for spot in points("5,37 75,37") { start.draw_to(spot, :blue) }
+  start.place(:a, point(40, 10))
+  if rng.below(2) == 0 { start.place(:b, point(33, 31)) }
+  tab = open_tab("/?sheet")
+  tab.store(:local, "draft", json.encode(start.saved()))
+  tab.click("Move")
+
+  var now = start.saved(), past = List<(SavedDraft, Text)>(), refusals = 0
+  for _ in 0..25 {
+    from = rng.choice(corners_of(now.strokes)) else panic("the strokes were lost")
+    near = [from.x, from.y].map(it => (it - 8 + rng.below(17)).clamp(1, 79))
+    shown = electrodes(tab)
+    drag_along(tab, "{from.x},{from.y} 1,78 {near[0]},{near[1]}")
+    tab.pointer_up()
+    wanted = model(now, from, point(near[0], near[1]))
+    expect saved_in(tab) == (wanted else now)
+      and (tab.count(css(".fault")) == 1) == (wanted is none)
+    if wanted is none { refusals += 1 }
+    if wanted is some(next) and next != now { past.push((replace(edit now, next), shown)) }
+  }
+
+  expect refusals > 0 and past.size > 5
+  for (earlier, shown) in past.reversed() {
+    tab.press("ctrl+z")
+    expect saved_in(tab) == earlier and electrodes(tab) == shown
+  }
+
+  expect tab.is_disabled("Undo")
 }

@@ -38,7 +38,7 @@ pub view DrawingRules() {
       <circle class="alarm" cx="20" cy="10" r="3"/>
       <circle class="alarm" cx="20" cy="20" r="3"/>
     </Rule>
-    <Rule text="Strokes that meet are split there. Each piece counts toward the {most_strokes}.">
+    <Rule text="A new stroke splits any it meets. Each piece counts toward the {most_strokes}.">
       <path class="lit" d="M8 7 32 23M8 23 32 7"/>
       <circle class="black" cx="20" cy="15" r="1"/>
     </Rule>

@@ -27,7 +27,7 @@
 .next-stroke { stroke-width: 0.9; opacity: 0.35; }
 .held { fill: #fff; fill-opacity: 0.5; stroke: #e8690b; stroke-width: 0.35; }
 .lifted { opacity: 0.25; }
-.carried { stroke-width: 0.9; }
+.carried { stroke-width: 0.9; opacity: 0.6; }
 .target { fill: none; stroke: var(--pencil); stroke-width: 0.25; }
 .doomed { stroke: var(--blackout); stroke-width: 1.6; opacity: 0.45; }
 
@@ -37,4 +37,8 @@
 
 @media (max-width: 66rem) {
   .frame { flex: none; min-height: 16rem; height: min(100vw - 1.2rem, 100svh - 7.5rem); }
+}
+
+@media (max-width: 22rem) {
+  .segmented button { padding-inline: 0.45rem; }
 }
