@@ -62,8 +62,14 @@ pub spec fn Design.has_no_corner_along(self, way: Line) -> Bool {
 pub fn Design.corners(self) -> List<Point> { corners_of(@strokes) }
 
 pub fn corners_of(strokes: [Stroke]) -> List<Point> {
+  claim every spot: Point { result.has(spot) == strokes.any(it => it.line.ends_at(spot)) }
+
   var corners = List<Point>()
-  for stroke in strokes {
+  for done, stroke in strokes {
+    invariant every spot: Point {
+      corners.has(spot) == strokes[..done].any(it => it.line.ends_at(spot))
+    }
+
     for spot in [stroke.line.from, stroke.line.to] {
       if not corners.has(spot) { corners.push(spot) }
     }

@@ -1,7 +1,7 @@
 // What's on the drawing sheet, and what a click there means.
 import json { Json }
 import ./design { Stroke, Tint }
-import ./drawing { Drawing, sheet_size }
+import ./drawing { Drawing, is_move, sheet_size }
 import ./geometry { Point, line, point }
 import ./moves
 import ./spot { Spot }
@@ -96,6 +96,16 @@ pub fn Draft.erase(edit self, index: Size) {
 
 pub fn Draft.move_corner(edit self, from: Point, to: Point) {
   require @drawing.has_corner(from)
+  claim if fails { identical(self, old self) }
+  claim if succeeds { is_move(old @drawing.strokes, @drawing.strokes, from, to) }
+  claim if succeeds {
+    every which: Electrode {
+      @placed(which) == if old @placed(which) == from { some(to) } else { old @placed(which) }
+    }
+  }
+
+  // A corner can always be put back, and that changes nothing.
+  claim if to == from { succeeds and self == old self }
 
   @drawing = @drawing.with_corner_moved(from, to)
   if @placed_a == from { @placed_a = to }

@@ -115,18 +115,59 @@ pub fn Drawing.with_stroke(self, stroke: Stroke) -> Drawing {
 // The drawing with its corner at `from` taken to `to`. Nothing is split or joined.
 pub fn Drawing.with_corner_moved(self, from: Point, to: Point) -> Drawing {
   require @has_corner(from)
+  claim if succeeds { is_move(@strokes, result.strokes, from, to) }
+
+  // No stroke is lost, no color changes, and no two corners become one.
+  claim if succeeds {
+    result.strokes.size == @strokes.size
+      and every i in 0..@strokes.size { result.strokes[i].tint == @strokes[i].tint }
+  }
+
+  spec is_taken = to != from and @has_corner(to)
+  claim if is_taken { fails }
+
+  // Any other move that leaves a fair drawing is made.
+  claim every drawing: Drawing {
+    if is_move(@strokes, drawing.strokes, from, to) and not is_taken { succeeds }
+  }
+
+  // The corners that are marked are the one that was moved, and another that's too near it.
+  claim if fails :too_close(other, moved) {
+    moved == to and other != from and @has_corner(other) and are_close(other, to)
+  }
 
   // This also refuses a spot that's right on another corner, where a stroke could vanish.
   if corners_of(@strokes).first_where(it => it != from and are_close(it, to)) is some(other) {
     fail Flaw.too_close(other, to)
   }
 
+  prove every spot: Point {
+    if @has_corner(spot) and spot != from { not are_close(spot, to) }
+  }
+
   Drawing(@strokes.map(it => carried(it, from, to))) catch flaw {
+    // That was the only way for two corners to be too near.
+    if flaw is :too_close(one, other) {
+      prove one == to or (one != from and @has_corner(one))
+      prove other == to or (other != from and @has_corner(other))
+      prove false
+    }
+
     :in_the_way(blamed) = flaw else fail flaw
 
     // Of two strokes that would meet, it's the one that stays put that's in the way.
     staying = @strokes.first_where(it => not it.line.ends_at(from) and collide(blamed, it.line))
     fail Flaw.in_the_way(staying?.line else blamed)
+  }
+}
+
+// Each end that was at `from` is now at `to`, and all else is as it was.
+pub spec fn is_move(before: [Stroke], after: [Stroke], from: Point, to: Point) -> Bool {
+  after.size == before.size and every i in 0..before.size {
+    (was, now) = (before[i].line, after[i].line)
+    after[i].tint == before[i].tint
+      and now.from == (if was.from == from { to } else { was.from })
+      and now.to == (if was.to == from { to } else { was.to })
   }
 }
 
