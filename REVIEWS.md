@@ -61,3 +61,64 @@ Each of these was seen. README.md allows them or leaves them open, but they coul
 8. **Should choosing a sign scroll to the board on a phone that's on its side?** At 844 by 390 it
    goes to the top of the page, where just the top third of the board shows. Edit does the same
    with the sheet, unless that's already open.
+
+## 2027-01-08, a second review, at 8b783a0
+
+The code is as it was for the first review, whose bug and questions still stand. This one looked
+mostly at play: gestures on the board, hints, keys and saves.
+
+### What was tried
+
+On the built page in Chromium, with touch emulated:
+
+- The master's routes for the four pictures and two signs of words, traced by drags and clicks, with
+  mouse and finger. Each gave the master's tube and price.
+- Finishing by tap and by drag, a drag that ends off the board, a zoomed page, tooltips, and whether
+  the board stays still as the advice changes, at nine widths.
+- Shortcuts in dialogs and fields, a name typed in Japanese, eleven edited saves, and blocked storage.
+- 3,000 random clicks, drags, keys and Backs across the whole page, with 124 reloads. Nothing
+  panicked, and no reload changed the drawing, the bill or the shelf.
+- Hints on tangles in the longest words, which took up to seven seconds.
+
+In a scratch clone, the master finished 1,200 random signs of words, and every playable one of 15,000
+small random drawings. It finished 1,600 starts on the pictures that had no jump, too. For about
+1,700 careless starts, it was asked afresh at later steps of its own route, which found bug 2.
+
+### Bugs
+
+Two were found. Neither loses data.
+
+1. **On a phone, the tap that finishes a sign can also switch it off, so it never lights.**
+   - **Input:** At 390 by 800, by touch, draw 10,40 40,60 70,5, name it, and press Play it. B is at
+     its usual corner, 70,5. Tap 40,60, and then 70,5.
+   - **Right answer:** The sign lights. SPEC.md says that it "then flickers on", and README.md says
+     "Reach B with every stroke lit, and it flickers on."
+   - **What it did:** The verdict says "It's lit!", but the board shows unlit glass on the paper. A
+     **Switch on** button is where the finger was, and has to be pressed to see the neon.
+   - B at 60,5 does the same. It lights as it should with a mouse, with a drag, or with B at 70,40.
+     No picture has B that far into the top right, at the eight sizes tried.
+2. **After a reload, Hint can give up on the route that its own hints were following.**
+   - **Input:** Draw a sun of 16 spokes, from 40,40 to each of 70,40 68,51 61,61 51,68 40,70 29,68
+     19,61 12,51 10,40 12,29 19,19 29,12 40,10 51,12 61,19 68,29. Play it, and click 40,10 and then
+     29,12. Press Hint twice, which takes the tube to 40,40 and 19,61. Reload, and press Hint.
+   - **Right answer:** The next stretch. README.md says, under Proved, "There's always a hint while
+     the tube keeps to a route that the master has found." Without the reload, hints go on to finish
+     this tube, for $205.40.
+   - **What it did:** "The master can't find a way through this tangle. Undo a jump, and ask again."
+     It says that each time it's asked, so the player is told to undo a tube that can be finished.
+   - It needs no reload: go to the heart instead, click 57,15, take a hint there, and come back.
+   - It's rare. It showed in 3 of 150 careless starts on suns, and in none on pictures or words.
+
+### For the owner to decide
+
+Each of these was seen.
+
+1. **Should erasing every stroke end an Edit, as Clear does?** Edit Zed, erase its three strokes, go
+   to the heart, and reload. Draw your own now opens a blank sheet. Draw something else, give it a
+   new name, and press Play it: Zed is gone from the shelf. A grey line does say "This will replace
+   Zed on your shelf", but README.md says that "a fresh drawing never replaces a sign".
+2. **Should a long word slide along with the tube on a phone?** At 390 wide, take 24 hints on
+   WWWWWWWW. The tube's tip is off the right of the screen, and the board hasn't moved.
+3. **May a tooltip take a click that's meant for the board?** At 1280 by 800, play 10,40 35,78 70,40.
+   Rest the mouse on Hint, and then move up to 35,78 and click. The tooltip covers that corner, and
+   the first click only closes it.
