@@ -53,6 +53,7 @@ pub fn sketched(path: Str, tint: Tint = :pink) -> Drawing {
 }
 
 pub const zed_path = "10,10 40,10 10,40 40,40"
+pub const ell_path = "5,5 20,5 20,20"
 pub const star_path = "40,10 58,64 11,31 69,31 22,64 40,10"
 
 // Short strokes that don't touch, eight to a row. The first is from 4,4 to 8,6.
