@@ -19,14 +19,25 @@ pub type Draft {
   pub readonly placed_b: Point? = none,
   pub name: Text = "",
   // The key of the sign on the shelf that this one is to replace.
-  pub editing: Text? = none,
+  pub readonly editing: Text? = none,
 }
   claim if @placed_a is some(spot) { @drawing.has_corner(spot) }
   claim if @placed_b is some(spot) { @drawing.has_corner(spot) }
+  // An empty sheet is to replace no sign, however it came to be empty.
+  claim if @drawing.strokes.is_empty() { @editing is none }
 
 pub fn Draft.new(take drawing: Drawing = Drawing.blank(), take name: Text = "") -> Draft {
   Draft { drawing, name }
 }
+
+pub fn Draft.begin_edit(edit self, take id: Text) {
+  require not @drawing.strokes.is_empty()
+
+  @editing = id
+}
+
+// Returns the key of the sign that was being edited.
+pub fn Draft.end_edit(edit self) -> Text? { @editing.take() }
 
 pub fn Draft.electrode(self, which: Electrode) -> Point? {
   claim (result is none) == @drawing.strokes.is_empty()
@@ -78,6 +89,7 @@ pub fn Draft.place(edit self, which: Electrode, spot: Point) -> ignorable Bool {
 // Takes the pen to `spot`, which draws a stroke if it's already down somewhere else.
 pub fn Draft.draw_to(edit self, spot: Point, tint: Tint) {
   claim if fails { identical(self, old self) } else { @pen == spot }
+  claim if old @editing is none { @editing is none }
 
   if @pen is some(from) and from != spot {
     @replace_drawing(@drawing.with_stroke(Stroke { line: line(from, spot), tint }))
@@ -90,6 +102,7 @@ pub fn Draft.lift_pen(edit self) { @pen = none }
 
 pub fn Draft.erase(edit self, index: Size) {
   require index < @drawing.strokes.size
+  claim if not @drawing.strokes.is_empty() { @editing == old @editing }
 
   @replace_drawing(@drawing.without(index))
 }

@@ -186,7 +186,7 @@ pub fn clear() {
 
 pub fn edit_sign(entry: Entry) {
   var next = entry.sign.to_sheet()
-  next.editing = entry.id
+  next.begin_edit(entry.id)
   change_to(next)
   @tool = :pen
 
@@ -204,7 +204,7 @@ pub fn play() {
   {
     drawn = Drawn.from_sheet(@sheet)
     _ = sign.of_drawn(drawn)
-    my_signs.keep(drawn, replacing: @sheet.editing.take())
+    my_signs.keep(drawn, replacing: @sheet.end_edit())
     after_change()
     router.push(sign.address_of(drawn))
   } catch reason {
