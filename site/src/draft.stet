@@ -125,7 +125,7 @@ pub fn Draft.move_corner(edit self, from: Point, to: Point) {
   if @placed_b == from { @placed_b = to }
 }
 
-// A placed electrode stays for just as long as its corner does.
+// A placed electrode stays for just as long as its corner does, and an Edit as long as any stroke.
 fn Draft.replace_drawing(edit self, take drawing: Drawing) {
   claim every which: Electrode {
     stays = old @placed(which) is some(spot) and @drawing.has_corner(spot)
@@ -134,6 +134,7 @@ fn Draft.replace_drawing(edit self, take drawing: Drawing) {
 
   if @placed_a is some(spot) and not drawing.has_corner(spot) { @placed_a = none }
   if @placed_b is some(spot) and not drawing.has_corner(spot) { @placed_b = none }
+  if drawing.strokes.is_empty() { @editing = none }
   @drawing = drawing
 }
 
@@ -177,7 +178,7 @@ pub fn Draft.saved(self) -> SavedDraft {
 // A save may have been edited, so it has to pass the rules again.
 pub fn SavedDraft.restore(self) -> Draft {
   var draft = Draft(Drawing(@strokes) catch _ { return Draft() }, name: @name)
-  draft.editing = @editing
+  if not @strokes.is_empty() { draft.editing = @editing }
   if @placed_a is some(spot) { draft.place(:a, spot) }
   if @placed_b is some(spot) { draft.place(:b, spot) }
   draft

@@ -145,8 +145,6 @@ fn take_key(event: KeyEvent) {
 }
 
 view Tools() {
-  is_blank = easel.sheet.drawing.strokes.is_empty() and easel.sheet.editing is none
-
   <div class="row">
     <div class="segmented" role="group" aria-label="Tool">
       for tool in Tool.all {
@@ -177,7 +175,7 @@ view Tools() {
     <button disabled={not easel.history.can_redo()} on.click={easel.step_forward()}>
       <Icon name={icons.redo_2}/>"Redo"
     </button>
-    <button disabled={is_blank} on.click={easel.clear()}>
+    <button disabled={easel.sheet.drawing.strokes.is_empty()} on.click={easel.clear()}>
       <Icon name={icons.trash_2}/>"Clear"
     </button>
   </div>
