@@ -2,7 +2,9 @@
 import json
 import test_tabs { BrowserTab, css, open_tab }
 import ./draft { SavedDraft }
-import ./playing { draw_along, draw_zed, electrodes, lines_shown, play_as, prices, shelved }
+import ./playing {
+  draw_along, draw_zed, electrodes, lines_shown, play_as, prices, shelved, strokes_drawn,
+}
 import ./samples { ell_path }
 
 with test_tabs
@@ -64,4 +66,90 @@ test "a blank sheet that was saved in the middle of an Edit opens with none" {
   draw_along(tab, ell_path)
   play_as(tab, "Ell")
   expect shelved(tab) == ["Zed 0", "Ell 0"]
+}
+
+fn is_asking(tab: BrowserTab) -> Bool { tab.is_visible("Replace your drawing?") }
+
+fn draw_the_ell(tab: BrowserTab) {
+  tab.click("Draw your own")
+  tab.click("Clear")
+  draw_along(tab, ell_path)
+  tab.type("Name", "Ell")
+}
+
+fn has_the_ell(tab: BrowserTab) -> Bool {
+  lines_shown(tab) == "5,5 20,5; 20,5 20,20" and tab.value("Name") == "Ell"
+}
+
+test "Edit asks before it replaces a drawing that isn't on the shelf" {
+  set_time_limit(120s)
+  tab = shelve_zed()
+  draw_the_ell(tab)
+  tab.click("Edit Zed")
+  expect is_asking(tab)
+  tab.click("Cancel")
+  expect has_the_ell(tab) and not will_replace_zed(tab)
+  tab.click("Undo")
+  expect lines_shown(tab) == "5,5 20,5"
+  tab.click("Redo")
+
+  tab.click(css(".name", text: "Heart"))
+  tab.click("Edit Zed")
+  tab.click("Cancel")
+  expect tab.address() == "/?sign=heart"
+  tab.click("Edit Zed")
+  tab.click("Replace")
+  expect strokes_drawn(tab) == 3 and tab.value("Name") == "Zed" and will_replace_zed(tab)
+  tab.click("Undo")
+  expect has_the_ell(tab) and not will_replace_zed(tab)
+}
+
+test "Edit doesn't ask about a sheet that's empty or on the shelf, under any name" {
+  set_time_limit(120s)
+  tab = shelve_zed()
+  tab.click("Edit Zed")
+  expect will_replace_zed(tab) and not is_asking(tab)
+  tab.click("Clear")
+  tab.click("Edit Zed")
+  expect will_replace_zed(tab) and not is_asking(tab)
+  tab.type("Name", "Zorro")
+  tab.click("Edit Zed")
+  expect tab.value("Name") == "Zed" and not is_asking(tab)
+}
+
+test "Edit asks once an electrode or a color has changed, and declining keeps the Edit under way" {
+  set_time_limit(120s)
+  tab = shelve_zed()
+  tab.click("Edit Zed")
+  if each(true, false) {
+    tab.click("Place B")
+    draw_along(tab, "40,10")
+  } else {
+    tab.click("Erase")
+    draw_along(tab, "25,25")
+    tab.click("blue")
+    draw_along(tab, "10,40 40,10")
+  }
+
+  before = tab.stored(:local, "draft")
+  tab.click("Edit Zed")
+  expect is_asking(tab)
+
+  // The sheet's keys mustn't reach it through the question.
+  tab.press("ctrl+z")
+  tab.press("escape")
+  expect not is_asking(tab) and will_replace_zed(tab) and tab.stored(:local, "draft") == before
+}
+
+test "on a phone, agreeing brings the sheet into view" {
+  set_time_limit(120s)
+  tab = shelve_zed()
+  draw_the_ell(tab)
+  tab.resize(390, 800)
+  if each(true, false) { tab.click(css(".name", text: "Heart")) }
+  tab.scroll_by(css("main"), 0.0, 2000.0)
+  tab.click("Edit Zed")
+  tab.click("Replace")
+  box = tab.bounding_box(css("#sheet"))
+  expect box.y >= 0.0 and box.y + box.height <= 800.0
 }
