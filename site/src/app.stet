@@ -4,7 +4,9 @@ import widgets/toasts { ToastList }
 import widgets/tooltips { Tooltips }
 import ./advice
 import ./bench
+import ./collection
 import ./controls { Controls }
+import ./draft
 import ./easel
 import ./help { DrawingRules, Rules }
 import ./invoice { Invoice }
@@ -15,6 +17,11 @@ import ./show
 import ./stage { Stage }
 import ./studio { Studio }
 import ./verdict { Verdict }
+
+// No Edit begins unless the player has agreed, or has nothing on the sheet to lose.
+claim before draft.Draft.begin_edit(_, _) {
+  dialog.confirm returned true or collection.is_only_copy returned false
+}
 
 var listener = shortcuts.Listener()
 

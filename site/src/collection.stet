@@ -1,5 +1,6 @@
 // The drawn signs on the shelf, and what the browser keeps of them.
 import json { Json }
+import ./draft { Draft }
 import ./drawn { Drawn }
 import ./link
 
@@ -36,6 +37,21 @@ pub fn Collection.remove(edit self, id: Str) {
   claim @entries == (old @entries).filter(it => it.id != id)
 
   @entries.retain(it => it.id != id)
+}
+
+// Whether the sheet has the only copy of its drawing. A name doesn't count.
+pub fn is_only_copy(sheet: Draft, shelf: [Entry]) -> Bool {
+  claim result
+    == (sheet.drawing.strokes.size > 0 and not any it in shelf { is_copy(it.sign, sheet) })
+
+  not sheet.drawing.strokes.is_empty() and not shelf.any(it => it.sign.to_sheet().looks_like(sheet))
+}
+
+spec fn is_copy(sign: Drawn, sheet: Draft) -> Bool {
+  sheet.electrode(:a) == sign.start
+    and sheet.electrode(:b) == sign.end
+    and (every stroke in sheet.drawing.strokes { sign.drawing.has_stroke(stroke) })
+    and every stroke in sign.drawing.strokes { sheet.drawing.has_stroke(stroke) }
 }
 
 // Each sign is saved as the code in its address.

@@ -72,6 +72,14 @@ spec fn is_as_far_out(which: Electrode, spot: Point, other: Point) -> Bool {
   }
 }
 
+// Whether the two show the same strokes, colors and electrodes, however they came by them.
+pub fn Draft.looks_like(self, other: Draft) -> Bool {
+  @drawing.includes(other.drawing)
+    and other.drawing.includes(@drawing)
+    and @electrode(:a) == other.electrode(:a)
+    and @electrode(:b) == other.electrode(:b)
+}
+
 fn Draft.placed(self, which: Electrode) -> Point? {
   if which == :a { @placed_a } else { @placed_b }
 }

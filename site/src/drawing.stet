@@ -99,6 +99,21 @@ spec fn is_to_blame(flaw: Flaw, strokes: [Stroke]) -> Bool {
 
 pub fn Drawing.has_corner(self, spot: Point) -> Bool { @strokes.any(it => it.line.ends_at(spot)) }
 
+// Whether it has each of the other's strokes, in the same color, whichever way it was drawn.
+pub fn Drawing.includes(self, other: Drawing) -> Bool {
+  claim result == every stroke in other.strokes { @has_stroke(stroke) }
+
+  other.strokes.all(theirs => {
+    @strokes.any(ours => ours.line.matches(theirs.line) and ours.tint == theirs.tint)
+  })
+}
+
+pub spec fn Drawing.has_stroke(self, stroke: Stroke) -> Bool {
+  any it in @strokes {
+    it.tint == stroke.tint and it.line.ends_at(stroke.line.from) and it.line.ends_at(stroke.line.to)
+  }
+}
+
 // The drawing with one more stroke, which is joined to those that it meets.
 pub fn Drawing.with_stroke(self, stroke: Stroke) -> Drawing {
   if not is_drawable(stroke.line) { fail Flaw.bad_stroke(stroke.line) }
