@@ -75,6 +75,11 @@ test "a saved sign that the master can't finish is left out" {
   ])
   tab.reload()
   expect shelved(tab) == ["Zed 0", "Star 0"]
+
+  // So it doesn't count as a copy of the sheet's drawing.
+  lay_out(tab, sun(24))
+  tab.click("Edit Zed")
+  expect tab.is_visible("Replace your drawing?")
 }
 
 test "a tab that hasn't heard of another's sign doesn't lose it" {
@@ -104,6 +109,7 @@ test "Edit is one step of Undo, which brings back the drawing and its name" {
   lay_out(tab, zed_path)
   tab.type("Name", "Zed")
   tab.click("Edit Star")
+  tab.click("Replace")
   expect on_the_sheet(tab) == (15, "Star", true)
   tab.click("Undo")
   expect on_the_sheet(tab) == (3, "Zed", false)

@@ -65,7 +65,7 @@ view MySign(entry: Entry) {
       <button
         class="ghost small"
         aria-label="Edit {entry.sign.name}"
-        on.click={easel.edit_sign(entry)}
+        on.click={edit_if_sure(entry)}
       >
         "Edit"
       </button>
@@ -78,6 +78,22 @@ view MySign(entry: Entry) {
       </button>
     </div>
   </li>
+}
+
+action edit_if_sure(entry: Entry) {
+  skip if running
+
+  if collection.is_only_copy(easel.sheet, my_signs.shown) {
+    is_sure = await dialog.confirm(
+      "Replace your drawing?",
+      detail: "The one on the sheet isn't on your shelf, and “{entry.sign.name}” will take its place.",
+      accept: "Replace",
+      is_destructive: true,
+    )
+    if not is_sure { return }
+  }
+
+  easel.edit_sign(entry)
 }
 
 action delete_if_sure(entry: Entry) {
