@@ -1,4 +1,5 @@
 // The sheet that the player bends the tube on.
+import browser
 import ./advice
 import ./bench
 import ./glass { Glass }
@@ -22,6 +23,7 @@ pub view Board() {
     tabindex="0"
     aria-label="The pattern. Aim with the arrow keys, and press Enter to take the tube there."
     on.keydown={take_key(event)}
+    on.touchstart={take_touch(event)}
     on.pointerdown={
       if event.button == 0 {
         hand.press(event.id, on_paper(design.width, design.height, event))
@@ -50,6 +52,16 @@ pub view Sheet(tube: Tube) {
   <Pencil tube={tube}/>
   <Glass tube={tube}/>
   <Corners tube={tube}/>
+}
+
+// A browser follows a tap with a click on whatever is under the finger by then, and if the tap
+// finished the sign, that isn't the board. So a touch here makes no click, and the board has to take
+// the focus that a click would have given it.
+fn take_touch(event: BasicEvent) {
+  event.prevent_default()
+  if document.get_element_by_id("board") is some(board) {
+    board.focus(focus_visible: false, prevent_scroll: true)
+  }
 }
 
 fn take_key(event: KeyEvent) {

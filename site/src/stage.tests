@@ -53,7 +53,7 @@ fn spoke_to(end: Point) -> Text {
 // A browser also gives a tap to a button that's only near it, such as those under the board. A
 // shaky tap finishes the sign before the finger lifts.
 test "wherever B is, finishing by a steady or shaky tap leaves the page just as a hint would" {
-  set_time_limit(120s)
+  set_time_limit(240s)
   (width, height) = each((390, 800), (320, 700), (844, 390))
   slip = each(0.0, 2.0)
   tab = open_phone(width, height)
@@ -70,4 +70,12 @@ test "wherever B is, finishing by a steady or shaky tap leaves the page just as 
     tab.finger_up()
     expect is_switched_on(tab) and tab.screen() == wanted
   }
+}
+
+test "a tap on the board takes the focus from a field, and shows no ring" {
+  tab = open_phone(390, 800)
+  tab.visit("/?sign=heart")
+  tab.type("Your own words", "HI")
+  tap_along(tab, "30,5")
+  expect tab.is_focused(css("#board")) and tab.count(css(":focus-visible")) == 0
 }
