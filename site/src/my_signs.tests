@@ -3,7 +3,7 @@ import test_tabs { BrowserTab, css, open_tab }
 import ./link
 import ./playing {
   click_along, draw_along, draw_zed, electrodes, lay_out, layers, place_on_zed, play_as, prices,
-  shelved, strokes_drawn,
+  shelved, stock, strokes_drawn,
 }
 import ./samples { drawn_sign, star_path, sun, zed_path }
 
@@ -15,10 +15,6 @@ fn finish_zed() -> BrowserTab {
   draw_zed(tab)
   click_along(tab, "40,10 10,40 40,40")
   tab
-}
-
-fn stock(tab: BrowserTab, signs: [Drawn]) {
-  tab.store(:local, "my_signs", json.encode(SavedSigns { codes: signs.map(it => link.write(it)) }))
 }
 
 test "a sign that's played goes on the shelf, and has its stars after a reload" {

@@ -1,8 +1,11 @@
 // Steps and questions that the page tests share.
 import json
 import test_tabs { BrowserTab, becomes_true, css }
+import ./collection { SavedSigns }
 import ./design { points }
 import ./draft { Draft }
+import ./drawn { Drawn }
+import ./link
 import ./samples { sketched, zed_path }
 
 // Moves the pointer through each point of a path such as "10,14 15,9".
@@ -79,6 +82,11 @@ pub fn electrodes(tab: BrowserTab) -> Text {
 // Puts a drawing on the sheet by way of its save, which is quicker than clicking.
 pub fn lay_out(tab: BrowserTab, path: Str) {
   tab.store(:local, "draft", json.encode(Draft(sketched(path)).saved()))
+}
+
+// Puts these signs on the shelf, in place of any others.
+pub fn stock(tab: BrowserTab, signs: [Drawn]) {
+  tab.store(:local, "my_signs", json.encode(SavedSigns { codes: signs.map(it => link.write(it)) }))
 }
 
 pub fn play_as(tab: BrowserTab, name: Str) {
