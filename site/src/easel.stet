@@ -70,9 +70,10 @@ task start_afresh_on_opening {
   @pointer = none
 }
 
+// Takes up another tab's save. If that changed the drawing, Undo would erase its work.
 fn load() {
-  @sheet = @kept.value.restore()
-  @history.clear()
+  before = replace(edit @sheet, @kept.value.restore())
+  if not @sheet.looks_like(before) { @history.clear() }
   let_go()
   clear_marks()
 }
