@@ -1,6 +1,16 @@
 // Hints on the page, with other things going on between them.
+import json
+import random
 import test_tabs { BrowserTab, css, open_tab }
-import ./playing { click_along, drawn, lay_out, layers, play_as, prices }
+import ./bill
+import ./design { Tint }
+import ./link
+import ./master
+import ./moves
+import ./playing { click_along, draw_along, drawn, lay_out, layers, play_as, prices }
+import ./samples { drawn_sign, sun }
+import ./saved { Job, Jobs }
+import ./tube { Tube }
 
 with test_tabs
 
@@ -58,4 +68,73 @@ test "hints finish two signs, though each had one in the middle of the other's" 
   expect prices(tab)[0] == "$205.40"
   tab.click(css(".name", text: "Heart"))
   finish_by_hints(tab)
+}
+
+type Interlude = nothing | reload | other_sign | other_tab | other_color | show_me | undo_and_redo
+
+fn sun_address(spokes: Int, tint: Tint) -> Text {
+  "/?drawn={link.write(drawn_sign(sun(spokes), "Sun", tint: tint))}"
+}
+
+// Takes one hint, after something that isn't a move on this tube.
+fn hint_after(tab: BrowserTab, interlude: Interlude, spokes: Int) {
+  match interlude {
+    :nothing => {}
+    :reload => tab.reload()
+    :other_sign => {
+      tab.click(css(".name", text: "Heart"))
+      tab.press("h")
+      tab.back()
+    }
+    :other_tab => {
+      other = open_tab(tab.address())
+      other.click("Hint")
+      other.close()
+      return
+    }
+    :other_color => tab.visit(sun_address(spokes, :blue))
+    :show_me => for label in ["Show me", "Back to my tube"] { tab.click(label) }
+    :undo_and_redo => for label in ["Undo", "Redo"] { tab.click(label) }
+  }
+
+  tab.click("Hint")
+}
+
+test "after any careless start, hints keep to the first one's route, whatever comes between them" {
+  set_time_limit(240s)
+  var rng = random.new(each(0..4))
+  spokes = 7 + rng.below(4)
+  sign = drawn_sign(sun(spokes), "Sun")
+  var start = Tube(sign.design())
+  while start.stretches.size < 3 {
+    corner = rng.choice(start.design.corners()) else panic("a sun has corners")
+    start = moves.reach(copy start, corner) catch _ { continue }
+  }
+
+  var jobs = Jobs {}
+  jobs.by_title[link.key(sign)] = Job { stops: saved.stops(start) }
+  tab = open_tab(sun_address(spokes, :pink))
+  tab.store(:local, "jobs", json.encode(jobs))
+
+  route = master.finish(start) else panic("this start gets no hint")
+  for count in start.stretches.size + 1..=route.stretches.size {
+    hint_after(tab, Interlude.all[rng.below(Interlude.all.size)], spokes)
+    tube = route.cut_to(count)
+    expect prices(tab)[0] == bill.dollars(bill.Bill(tube.stretches).total())
+    expect is_lit(tab) or drawn(tab, ".tip") == "{tube.tip().x},{tube.tip().y}"
+  }
+
+  expect is_lit(tab)
+}
+
+test "hints finish their route when nothing can be saved" {
+  set_time_limit(240s)
+  tab = open_tab("/?sheet")
+  tab.set_storage_full(true)
+  draw_along(tab, sun_path())
+  play_as(tab, "Sun")
+  click_along(tab, "40,10 29,12")
+  for _ in 0..2 { expect_a_hint(tab) }
+  finish_by_hints(tab)
+  expect prices(tab)[0] == "$205.40"
 }
