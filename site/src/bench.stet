@@ -43,8 +43,6 @@ pub var refused: Refused? = none
 // If this is on, the next move goes behind even along an unlit stroke.
 pub var stays_behind = false
 
-// The route that hints are taken from, for as long as the player keeps to it.
-var hinted_route: Tube? = none
 pub var is_master_stumped = false
 
 task follow_address {
@@ -71,6 +69,11 @@ fn load() {
 fn save() {
   (key, tube) = (@chosen.key, @work)
   @jobs.change(it => it.by_title.get_or_insert(key, Job {}).note(tube))
+}
+
+fn save_route(route: Tube) {
+  key = @chosen.key
+  @jobs.change(it => it.by_title.get_or_insert(key, Job {}).note_route(route))
 }
 
 // Forgets a sign's tubes, so that not even Undo can bring one back.
@@ -108,13 +111,14 @@ pub fn take_hint() {
 
   // A search can take seconds, and one that has failed would fail again until the tube changes.
   if @is_master_stumped { return }
-  hint = hint_for(@work, [@model, @hinted_route]) else {
+  earlier_route = @job.route(@chosen.design)
+  hint = hint_for(@work, [@model, earlier_route]) else {
     @is_master_stumped = true
     return
   }
 
+  if hint.route != earlier_route { save_route(hint.route) }
   change_to(hint.next)
-  @hinted_route = hint.route
 }
 
 pub fn start_over() { change_to(@work.cut_to(0)) }

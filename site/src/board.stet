@@ -55,8 +55,8 @@ pub view Sheet(tube: Tube) {
 }
 
 // A browser follows a tap with a click on whatever is under the finger by then, and if the tap
-// finished the sign, that isn't the board. So a touch here makes no click, and the board has to take
-// the focus that a click would have given it.
+// finished the sign, that isn't the board. So a touch here makes no click, and the board has to
+// take the focus that a click would have given it.
 fn take_touch(event: BasicEvent) {
   event.prevent_default()
   if document.get_element_by_id("board") is some(board) {

@@ -135,6 +135,27 @@ test "hints finish their route when nothing can be saved" {
   play_as(tab, "Sun")
   click_along(tab, "40,10 29,12")
   for _ in 0..2 { expect_a_hint(tab) }
+  tab.click(css(".name", text: "Heart"))
+  expect_a_hint(tab)
+  tab.back()
   finish_by_hints(tab)
   expect prices(tab)[0] == "$205.40"
+}
+
+test "a saved route is kept if the rest of its save is spoiled, and ignored if it's spoiled itself" {
+  set_time_limit(120s)
+  tab = tangle_the_sun()
+  text = tab.stored(:local, "jobs") else ""
+  tab.store(:local, "jobs", text.replace(`"by_title":{`, `"by_title":{"Heart":7,`))
+  tab.reload()
+  expect_a_hint(tab)
+
+  lit_twice = `{"x":6,"y":6,"is_lit":true},{"x":6,"y":22,"is_lit":true}`
+  for spoiled in ["7", "[]", "[7]", `[{"x":201,"y":6,"is_lit":false}]`, "[{lit_twice}]"] {
+    job = `{"stops":[{"x":6,"y":6,"is_lit":false}],"route_stops":` + spoiled + `}`
+    tab.store(:local, "jobs", `{"by_title":{"“N”":` + job + `}}`)
+    tab.visit("/?words=N")
+    expect layers(tab) == (0, 1)
+    finish_by_hints(tab)
+  }
 }

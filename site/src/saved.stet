@@ -18,7 +18,14 @@ pub type Score { pub readonly price: Int, pub readonly stars: Rating, pub readon
 pub data Best { price: Size, stars: Int }
 pub Best is Json
 
-pub data Job { stops: List<Stop> = [], best: Best? = none, best_stops: List<Stop>? = none }
+pub data Job {
+  stops: List<Stop> = [],
+  best: Best? = none,
+  best_stops: List<Stop>? = none,
+  // The route of the latest hint. A search from partway along it may not find it again.
+  route_stops: List<Stop>? = none,
+}
+
 pub Job is Json
 
 // Jobs are found by their sign's key, which is the title of a picture or of words.
@@ -38,11 +45,12 @@ pub fn read_jobs(text: Str) -> Jobs? {
   jobs
 }
 
-// Keeps the stops before the first that can't be read, and the score and best tube if those can be.
+// Keeps the stops before the first that can't be read, and each other part if that can be.
 fn salvage(saved: json.Node) -> Job {
   var job = Job {
     best: saved.at("best").decode<Best?>() catch _ { none },
     best_stops: saved.at("best_stops").decode<List<Stop>?>() catch _ { none },
+    route_stops: saved.at("route_stops").decode<List<Stop>?>() catch _ { none },
   }
 
   for item in saved.at("stops").as_list() else json.no_items {
@@ -106,7 +114,7 @@ pub fn Job.note(edit self, tube: Tube) {
     (none, none) => true
   }
 
-  claim @stops == stops(tube)
+  claim @stops == stops(tube) and @route_stops == old @route_stops
   claim if is_best { @best_tube(tube.design) == tube and @best is none }
   claim if not is_best { @best_stops == old @best_stops and @best == old @best }
 
@@ -130,6 +138,17 @@ fn Job.is_beaten_by(self, tube: Tube) -> Bool {
   bare = @bare_score() else return true
   price <= bare.price
 }
+
+pub fn Job.note_route(edit self, route: Tube) {
+  claim @route(route.design) == route
+  claim identical(self, Job { ..old self, route_stops: @route_stops })
+
+  proof a_saved_tube_comes_back(route, Job { stops: stops(route) }, route.design)
+  @route_stops = stops(route)
+}
+
+// If the save has been edited, this may not be finished, and then no hint follows it.
+pub fn Job.route(self, design: Design) -> Tube? { Job { stops: try @route_stops }.restore(design) }
 
 // A save may have been edited, or made for an older drawing. So it's bent again under the rules, as
 // far as they allow.
