@@ -1,5 +1,8 @@
 # Reviews
 
+The three bugs below have been fixed, and the owner has settled the questions. README.md says what
+holds today.
+
 ## 2027-01-08, at 1d3df21
 
 A click is given as centimeters across and down. The Z is 10,10 40,10 10,40 40,40.

@@ -179,7 +179,7 @@ fn put_down(corner: Point, target: Point) {
   change_to(next)
 }
 
-// This ends an Edit too, so that a fresh drawing never replaces a sign.
+// This ends an Edit too, as emptying the sheet always does.
 pub fn clear() {
   change_to(Draft(name: @sheet.name))
   @tool = :pen
