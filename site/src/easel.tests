@@ -5,8 +5,8 @@ import test_tabs { BrowserTab, css, open_blank_tab, open_tab }
 import ./design { corners_of, draw, points }
 import ./drawing { Drawing }
 import ./playing {
-  advice_text, click_along, draw_along, draw_zed, drawn, electrodes, lay_out, layers, lines_shown,
-  play_as, prices, shelved,
+  advice_text, click_along, drag_along, draw_along, draw_zed, drawn, electrodes, hold_along,
+  lay_out, layers, lines_shown, open_phone, play_as, point_along, press_keys, prices, shelved,
 }
 import ./samples { dashes, sketched, star_path, zed_path }
 
@@ -28,10 +28,6 @@ fn take_move_to_zed() -> BrowserTab {
   draw_along(tab, zed_path)
   tab.click("Move")
   tab
-}
-
-fn press_keys(tab: BrowserTab, keys: Str) {
-  for key in keys.words() { tab.press(key) }
 }
 
 test "two clicks move a corner, as one step of Undo that survives a reload" {
@@ -56,7 +52,7 @@ test "a crossing can be nudged by 1 cm, and its four strokes are previewed and k
   draw_along(tab, "20,5 20,30")
   tab.click("Move")
   draw_along(tab, "20,13")
-  tab.point_at(css("#sheet"), 21.0, 13.0)
+  point_along(tab, "21,13", on: :sheet)
   expect shows(tab, "10,10 20,13 30,15; 20,5 20,13 20,30") and drawn(tab, ".held") == "20,13"
   expect lines_shown(tab, class: "carried[stroke='#ff4d42']") == lines_of("10,10 21,13 30,15")
   expect lines_shown(tab, class: "carried[stroke='#2cb9ff']") == lines_of("20,5 21,13 20,30")
@@ -188,14 +184,6 @@ test "Undo and Redo let go of a corner, and take their step" {
   expect shows(tab, zed_path) and not is_holding(tab)
 }
 
-// Presses the mouse at the start of a path, and follows it without letting go.
-fn drag_along(tab: BrowserTab, path: Str) {
-  for i, spot in points(path) {
-    tab.point_at(css("#sheet"), F64(spot.x), F64(spot.y))
-    if i == 0 { tab.pointer_down() }
-  }
-}
-
 test "a drag is one step, and takes along an electrode only if it was placed" {
   set_time_limit(120s)
   tab = take_move_to_zed()
@@ -204,7 +192,7 @@ test "a drag is one step, and takes along an electrode only if it was placed" {
   tab.click("Place B")
   draw_along(tab, "40,40")
   tab.click("Move")
-  drag_along(tab, "40,40 35,45 30,50")
+  hold_along(tab, "40,40 35,45 30,50", on: :sheet)
   expect lines_shown(tab, class: "carried") == "15,40 30,50" and electrodes(tab) == "10 10, 40 40"
   tab.pointer_up()
   expect shows(tab, "10,10 40,10 15,40 30,50") and electrodes(tab) == "10 10, 30 50"
@@ -216,16 +204,14 @@ test "a drag is one step, and takes along an electrode only if it was placed" {
 test "a drag can nudge a corner by 1 cm, but a shaky click only picks it up" {
   set_time_limit(120s)
   tab = take_move_to_zed()
-  drag_along(tab, "40,10 41,10")
-  tab.pointer_up()
-  drag_along(tab, "41,41")
+  drag_along(tab, "40,10 41,10", on: :sheet)
+  hold_along(tab, "41,41", on: :sheet)
   tab.point_at(css("#sheet"), 41.6, 41.0)
   tab.pointer_up()
   expect shows(tab, "10,10 41,10 10,40 40,40") and drawn(tab, ".held") == "40,40"
 
   // The second click goes where it ends, however far it slides.
-  drag_along(tab, "10,10 50,50")
-  tab.pointer_up()
+  drag_along(tab, "10,10 50,50", on: :sheet)
   expect shows(tab, "10,10 41,10 10,40 50,50")
 }
 
@@ -233,17 +219,16 @@ test "a drag that misses, comes back, is refused or is called off makes no step"
   set_time_limit(120s)
   tab = take_move_to_zed()
   for path in ["60,60 40,40", "40,40 50,50 40,40", "40,40 50,50 50,88", "40,40 20,5"] {
-    drag_along(tab, path)
-    tab.pointer_up()
+    drag_along(tab, path, on: :sheet)
     expect shows(tab, zed_path) and not is_holding(tab)
   }
 
   expect lines_shown(tab, class: "obstacle") == "10,10 40,10"
   for key in ["escape", "ctrl+shift+z", "enter"] {
-    drag_along(tab, "40,40 50,50")
+    hold_along(tab, "40,40 50,50", on: :sheet)
     expect is_holding(tab)
     tab.press_in("Pen", key)
-    tab.point_at(css("#sheet"), 40.0, 10.0)
+    point_along(tab, "40,10", on: :sheet)
     tab.pointer_up()
     expect shows(tab, zed_path) and tab.count(css(".held, .pen, .fault")) == 0
   }
@@ -253,20 +238,10 @@ test "a drag that misses, comes back, is refused or is called off makes no step"
 }
 
 fn take_move_on_a_phone(path: Str) -> BrowserTab {
-  tab = open_blank_tab()
-  tab.add_touch_screen()
-  tab.resize(390, 800)
-  tab.visit("/?sheet")
+  tab = open_phone("/?sheet")
   lay_out(tab, path)
   tab.tap("Move")
   tab
-}
-
-fn slide_finger(tab: BrowserTab, path: Str) {
-  for i, spot in points(path) {
-    (x, y) = (F64(spot.x), F64(spot.y))
-    if i == 0 { tab.finger_down(css("#sheet"), x, y) } else { tab.finger_move(css("#sheet"), x, y) }
-  }
 }
 
 test "a finger drags a corner without scrolling the page, or moves it with two taps" {
@@ -275,30 +250,28 @@ test "a finger drags a corner without scrolling the page, or moves it with two t
   before = tab.bounding_box(css("#sheet"))
 
   // The page is at its top, so it's the way back up that could scroll it.
-  slide_finger(tab, "40,45 60,60 60,20 60,60")
+  hold_along(tab, "40,45 60,60 60,20 60,60", on: :sheet, with_a: :finger)
   expect tab.bounding_box(css("#sheet")) == before
   expect lines_shown(tab, class: "carried") == "10,40 60,60"
   tab.finger_up()
   expect shows(tab, "10,10 40,10 10,40 60,60")
 
   for path in ["41,11", "50,14", "60,60 81,40"] {
-    slide_finger(tab, path)
-    tab.finger_up()
+    drag_along(tab, path, on: :sheet, with_a: :finger)
   }
 
   expect shows(tab, "10,10 50,14 10,40 79,40") and tab.bounding_box(css("#sheet")) == before
 
   // With another tool, a finger scrolls as it always has.
   tab.tap("Pen")
-  slide_finger(tab, "60,60 60,20")
-  tab.finger_up()
+  drag_along(tab, "60,60 60,20", on: :sheet, with_a: :finger)
   expect tab.bounding_box(css("#sheet")).y < before.y
 }
 
 test "an interrupted touch or a second finger ends a drag, with the corner unmoved" {
   set_time_limit(120s)
   tab = take_move_on_a_phone(zed_path)
-  slide_finger(tab, "40,40 60,60")
+  hold_along(tab, "40,40 60,60", on: :sheet, with_a: :finger)
   expect is_holding(tab)
   if each(true, false) {
     tab.cancel_touch()
@@ -309,8 +282,7 @@ test "an interrupted touch or a second finger ends a drag, with the corner unmov
   }
 
   expect shows(tab, zed_path) and not is_holding(tab) and tab.is_disabled("Undo")
-  slide_finger(tab, "40,40 50,50")
-  tab.finger_up()
+  drag_along(tab, "40,40 50,50", on: :sheet, with_a: :finger)
   expect shows(tab, "10,10 40,10 10,40 50,50")
 }
 
@@ -363,8 +335,7 @@ test "random moves agree with a plain model, and each Undo gives back exactly wh
     from = rng.choice(corners_of(now.strokes)) else panic("the strokes were lost")
     near = [from.x, from.y].map(it => (it - 8 + rng.below(17)).clamp(1, 79))
     shown = electrodes(tab)
-    drag_along(tab, "{from.x},{from.y} 1,78 {near[0]},{near[1]}")
-    tab.pointer_up()
+    drag_along(tab, "{from.x},{from.y} 1,78 {near[0]},{near[1]}", on: :sheet)
     wanted = model(now, from, point(near[0], near[1]))
     expect saved_in(tab) == (wanted else now)
       and (tab.count(css(".fault")) == 1) == (wanted is none)

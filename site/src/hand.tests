@@ -1,49 +1,43 @@
 import random
 import test_tabs { BrowserTab, css, open_tab }
-import ./playing { click_along, drawn, layers, nearly_a_flamingo, point_along }
+import ./playing {
+  click_along, drag_along, drawn, hold_along, layers, nearly_a_flamingo, point_along,
+}
 
 with test_tabs
 
-fn drag_along(tab: BrowserTab, from: Str, path: Str) {
-  point_along(tab, from)
-  tab.pointer_down()
-  point_along(tab, path)
-  tab.pointer_up()
-}
-
 test "a quick, rough drag lights each stroke, and slipping off the line wastes nothing" {
   tab = open_tab("/")
-  drag_along(tab, "11,22", "9,14 19,3 28,4 33,11 45,12")
+  drag_along(tab, "11,22 9,14 19,3 28,4 33,11 45,12")
   expect layers(tab) == (5, 0) and drawn(tab, ".tip") == "32,10"
 }
 
 test "a drag from another corner jumps there first" {
   tab = open_tab("/")
-  drag_along(tab, "29,35", "37,40 45,38")
+  drag_along(tab, "29,35 37,40 45,38")
   expect layers(tab) == (2, 1) and drawn(tab, ".tip") == "45,38"
 }
 
 test "a drag back along a lit stroke doubles back behind it" {
   tab = open_tab("/")
   click_along(tab, "10,14")
-  drag_along(tab, "10,14", "11,22")
+  drag_along(tab, "10,14 11,22")
   expect layers(tab) == (1, 1) and drawn(tab, ".tip") == "11,22"
 }
 
 test "a drag whose first jump is refused does nothing more" {
   tab = open_tab("/")
   click_along(tab, "51,31")
-  drag_along(tab, "53,29", "45,38")
+  drag_along(tab, "53,29 45,38")
   expect layers(tab) == (0, 1) and tab.count(css(".crowded")) == 2
 }
 
 test "letting go off the board, or pressing Escape, makes no move" {
   tab = open_tab("/")
-  drag_along(tab, "50,10", "50,77")
+  drag_along(tab, "50,10 50,77")
   expect layers(tab) == (0, 0)
 
-  point_along(tab, "50,10")
-  tab.pointer_down()
+  hold_along(tab, "50,10")
   tab.press("escape")
   point_along(tab, "52,10")
   tab.pointer_up()
@@ -61,10 +55,7 @@ test "a finger traces, but an interrupted touch or a pinch makes no move" {
   tab.finger_up()
   expect layers(tab) == (0, 0)
 
-  tab.finger_down(board, 11.0, 22.0)
-  tab.finger_move(board, 10.0, 14.0)
-  tab.finger_move(board, 15.0, 9.0)
-  tab.finger_up()
+  drag_along(tab, "11,22 10,14 15,9", with_a: :finger)
   expect layers(tab) == (2, 0)
 }
 
@@ -101,16 +92,14 @@ test "however fingers come and go, a tap makes a move just if it had the board t
   // Not even an interrupted touch leaves the board deaf.
   tab.finger_down(css("#board"), 10.0, 50.0, finger: 4)
   tab.cancel_touch()
-  tab.finger_down(css("#board"), 10.0, 14.0)
-  tab.finger_up()
+  click_along(tab, "10,14", with_a: :finger)
   expect layers(tab) == (1, 0)
 }
 
 test "a finger that finishes the sign isn't still counted as down after Undo" {
   tab = open_tab("/?words=V")
   click_along(tab, "12,22")
-  tab.finger_down(css("#board"), 12.0, 22.0)
-  tab.finger_move(css("#board"), 17.0, 8.0)
+  hold_along(tab, "12,22 17,8", with_a: :finger)
   expect tab.count(css("#neon")) == 1
   tab.finger_up()
   tab.click("Undo")
@@ -135,7 +124,7 @@ test "a drag that finishes the sign isn't still going after Undo" {
   set_time_limit(120s)
   tab = open_tab("/")
   click_along(tab, nearly_a_flamingo)
-  drag_along(tab, "51,67", "56,69")
+  drag_along(tab, "51,67 56,69")
   expect tab.count(css("#neon")) == 1
   tab.click("Undo")
   point_along(tab, "51,67 56,69")

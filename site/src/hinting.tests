@@ -14,16 +14,10 @@ import ./tube { Tube }
 
 with test_tabs
 
-const rim = """
-  70,40 68,51 61,61 51,68 40,70 29,68 19,61 12,51 10,40 12,29 19,19 29,12 40,10 51,12 61,19 68,29
-  """
-
-fn sun_path() -> Text { rim.words().list().map(it => "40,40 {it}").join("; ") }
-
 // A fresh search finds no way on from here, though the one before the first hint did.
 fn tangle_the_sun() -> BrowserTab {
   tab = open_tab("/?sheet")
-  lay_out(tab, sun_path())
+  lay_out(tab, sun(16))
   play_as(tab, "Sun")
   click_along(tab, "40,10 29,12")
   for _ in 0..2 { tab.click("Hint") }
@@ -131,7 +125,7 @@ test "hints finish their route when nothing can be saved" {
   set_time_limit(240s)
   tab = open_tab("/?sheet")
   tab.set_storage_full(true)
-  draw_along(tab, sun_path())
+  draw_along(tab, sun(16))
   play_as(tab, "Sun")
   click_along(tab, "40,10 29,12")
   for _ in 0..2 { expect_a_hint(tab) }

@@ -1,6 +1,6 @@
 // Steps and questions that the page tests share.
 import json
-import test_tabs { BrowserTab, becomes_true, css }
+import test_tabs { BrowserTab, becomes_true, css, open_blank_tab }
 import ./collection { SavedSigns }
 import ./design { points }
 import ./draft { Draft }
@@ -8,17 +8,58 @@ import ./drawn { Drawn }
 import ./link
 import ./samples { sketched, zed_path }
 
-// Moves the pointer through each point of a path such as "10,14 15,9".
-pub fn point_along(tab: BrowserTab, path: Str) {
-  for spot in points(path) { tab.point_at(css("#board"), F64(spot.x), F64(spot.y)) }
+pub fn open_phone(address: Str, width: Int = 390, height: Int = 800) -> BrowserTab {
+  tab = open_blank_tab()
+  tab.add_touch_screen()
+  tab.resize(width, height)
+  tab.visit(address)
+  tab
 }
 
-pub fn click_along(tab: BrowserTab, path: Str) {
-  for pair in path.words() {
-    point_along(tab, pair)
-    tab.pointer_down()
-    tab.pointer_up()
+pub type Surface = board | sheet
+pub type Pointer = mouse | finger
+
+// Moves the mouse through each point of a path such as "10,14 15,9".
+pub fn point_along(tab: BrowserTab, path: Str, on: Surface = :board) {
+  for spot in points(path) { tab.point_at(css("#{on.name}"), F64(spot.x), F64(spot.y)) }
+}
+
+// Presses at the start of a path, and follows the rest of it without letting go.
+pub fn hold_along(tab: BrowserTab, path: Str, on: Surface = :board, with_a: Pointer = :mouse) {
+  paper = css("#{on.name}")
+  for i, spot in points(path) {
+    (x, y) = (F64(spot.x), F64(spot.y))
+    match with_a {
+      :mouse => {
+        tab.point_at(paper, x, y)
+        if i == 0 { tab.pointer_down() }
+      }
+      :finger => if i == 0 { tab.finger_down(paper, x, y) } else { tab.finger_move(paper, x, y) }
+    }
   }
+}
+
+// Presses at the start of a path, and lets go at its end.
+pub fn drag_along(tab: BrowserTab, path: Str, on: Surface = :board, with_a: Pointer = :mouse) {
+  hold_along(tab, path, on: on, with_a: with_a)
+  if with_a == :mouse { tab.pointer_up() } else { tab.finger_up() }
+}
+
+// Presses and lets go at each point of a path.
+pub fn click_along(tab: BrowserTab, path: Str, on: Surface = :board, with_a: Pointer = :mouse) {
+  for pair in path.words() { drag_along(tab, pair, on: on, with_a: with_a) }
+}
+
+// Clicks along a path such as "10,10 30,15; 20,5 20,30" on the sheet. A semicolon lifts the pen.
+pub fn draw_along(tab: BrowserTab, path: Str) {
+  for i, part in path.split(';').list() {
+    if i > 0 { tab.click("Lift pen") }
+    click_along(tab, part, on: :sheet)
+  }
+}
+
+pub fn press_keys(tab: BrowserTab, keys: Str) {
+  for key in keys.words() { tab.press(key) }
 }
 
 // Makes a move by keyboard, to the spot that's this many centimeters from the tip.
@@ -54,18 +95,6 @@ pub const nearly_a_flamingo = """
   29,35 36,45 36,57 50,54 42,45 29,62 30,58 36,57 36,69 16,69 21,67 26,69 31,67 36,69 41,67 46,69
   51,67
   """
-
-// Draws a path such as "10,10 30,15; 20,5 20,30" on the sheet. A semicolon lifts the pen.
-pub fn draw_along(tab: BrowserTab, path: Str) {
-  for i, part in path.split(';').list() {
-    if i > 0 { tab.click("Lift pen") }
-    for spot in points(part) {
-      tab.point_at(css("#sheet"), F64(spot.x), F64(spot.y))
-      tab.pointer_down()
-      tab.pointer_up()
-    }
-  }
-}
 
 pub fn strokes_drawn(tab: BrowserTab) -> Int { tab.count(css("#sheet .stroke")) }
 

@@ -5,24 +5,10 @@ import ./draft { Draft }
 import ./drawn { Drawn }
 import ./geometry { Point, point }
 import ./link
-import ./playing { lay_out, play_as, prices }
+import ./playing { click_along, lay_out, open_phone, play_as, prices }
 import ./samples { sketched }
 
 with test_tabs
-
-fn open_phone(width: Int, height: Int) -> BrowserTab {
-  tab = open_blank_tab()
-  tab.add_touch_screen()
-  tab.resize(width, height)
-  tab
-}
-
-fn tap_along(tab: BrowserTab, path: Str) {
-  for spot in points(path) {
-    tab.finger_down(css("#board"), F64(spot.x), F64(spot.y))
-    tab.finger_up()
-  }
-}
 
 fn is_switched_on(tab: BrowserTab) -> Bool {
   tab.count(css("#neon")) == 1 and tab.texts(css(".power")) == ["Switch off"]
@@ -31,11 +17,10 @@ fn is_switched_on(tab: BrowserTab) -> Bool {
 test "a tap that finishes a sign where its switch appears leaves it on, and the next turns it off" {
   set_time_limit(120s)
   end = each("70,5", "60,5")
-  tab = open_phone(390, 800)
-  tab.visit("/?sheet")
+  tab = open_phone("/?sheet")
   lay_out(tab, "10,40 40,60 {end}")
   play_as(tab, "Tick")
-  tap_along(tab, "40,60 {end}")
+  click_along(tab, "40,60 {end}", with_a: :finger)
   wait(1s)
   expect is_switched_on(tab) and prices(tab)[0] == "$2.00"
   tab.tap("Switch off")
@@ -56,7 +41,7 @@ test "wherever B is, finishing by a steady or shaky tap leaves the page just as 
   set_time_limit(240s)
   (width, height) = each((390, 800), (320, 700), (844, 390))
   slip = each(0.0, 2.0)
-  tab = open_phone(width, height)
+  tab = open_phone("/", width: width, height: height)
   for end in points("1,1 40,1 62,3 70,6 79,1 79,40 79,79 55,79 30,79 8,79 1,40") {
     tab.visit(spoke_to(end))
     tab.press("h")
@@ -73,9 +58,8 @@ test "wherever B is, finishing by a steady or shaky tap leaves the page just as 
 }
 
 test "a tap on the board takes the focus from a field, and shows no ring" {
-  tab = open_phone(390, 800)
-  tab.visit("/?sign=heart")
+  tab = open_phone("/?sign=heart")
   tab.type("Your own words", "HI")
-  tap_along(tab, "30,5")
+  click_along(tab, "30,5", with_a: :finger)
   expect tab.is_focused(css("#board")) and tab.count(css(":focus-visible")) == 0
 }

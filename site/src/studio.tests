@@ -1,5 +1,8 @@
 import test_tabs { BrowserTab, css, open_blank_tab, open_tab }
-import ./playing { advice_text, draw_along, drawn, electrodes, lay_out, layers, strokes_drawn }
+import ./playing {
+  advice_text, click_along, draw_along, drawn, electrodes, lay_out, layers, open_phone, press_keys,
+  strokes_drawn,
+}
 import ./samples { dashes, star_path, zed_path }
 
 with test_tabs
@@ -80,10 +83,7 @@ test "on a sheet with 78 strokes, one that crosses another is refused" {
 test "the keyboard alone can draw, lift the pen, place an electrode and erase" {
   tab = open_tab("/?sheet")
   tab.focus(css("#sheet"))
-  for key in "left enter up up shift+right space escape right enter down enter".words() {
-    tab.press(key)
-  }
-
+  press_keys(tab, "left enter up up shift+right space escape right enter down enter")
   expect meeting_at(tab, 35, 40) == 1 and meeting_at(tab, 36, 30) == 1 and strokes_drawn(tab) == 2
   expect tab.texts(css("#aim")) == ["41 across, 35 down: a corner."]
   tab.press_in("Place A", "enter")
@@ -98,17 +98,11 @@ test "the keyboard alone can draw, lift the pen, place an electrode and erase" {
 }
 
 test "on a phone, the sheet and its tools fit, and a tap draws but a pinch doesn't" {
-  tab = open_blank_tab()
-  tab.add_touch_screen()
-  tab.resize(390, 800)
-  tab.visit("/?sheet")
+  tab = open_phone("/?sheet")
   sheet = css("#sheet")
   tab.finger_down(sheet, 40.0, 10.0, finger: 3)
   tab.cancel_touch()
-  for (x, y) in [(1.0, 1.0), (79.0, 79.0)] {
-    tab.finger_down(sheet, x, y)
-    tab.finger_up()
-  }
+  click_along(tab, "1,1 79,79", on: :sheet, with_a: :finger)
 
   tab.finger_down(sheet, 60.0, 10.0)
   tab.finger_down(sheet, 10.0, 60.0, finger: 2)
@@ -125,7 +119,7 @@ test "keys on the sheet don't reach the tube" {
   tab = open_tab("/")
   tab.click("Hint")
   tab.click("Draw your own")
-  for key in ["ctrl+z", "h", "h"] { tab.press(key) }
+  press_keys(tab, "ctrl+z h h")
   tab.back()
   expect layers(tab).0 + layers(tab).1 == 1
 }
