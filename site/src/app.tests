@@ -1,5 +1,8 @@
 import test_tabs { BrowserTab, css, open_tab, wait }
-import ./playing { advice_text, click_along, drawn, layers, nearly_a_flamingo, point_along }
+import ./playing {
+  advice_text, amounts, attributes, award, click_along, is_lit, layers, nearly_a_flamingo,
+  point_along,
+}
 
 with test_tabs
 
@@ -8,7 +11,7 @@ test "the page opens on the flamingo's pattern, with the tip at electrode A" {
   expect tab.count(css(".unlit")) == 44 and tab.count(css(".corner")) == 45
   expect tab.attribute(css(".electrode", text: "A"), "transform") == "translate(11 22)"
   expect tab.attribute(css(".electrode", text: "B"), "transform") == "translate(56 69)"
-  expect drawn(tab, ".tip") == "11,22" and tab.count(css(".offer")) == 2
+  expect attributes(tab, ".tip") == "11,22" and tab.count(css(".offer")) == 2
   expect tab.is_disabled("Undo") and tab.is_disabled("Start over")
 }
 
@@ -22,7 +25,7 @@ test "clicks light strokes, and send jumps and repeats behind, as the preview sa
   point_along(tab, "21,8")
   expect tab.count(css(".to-rear")) == 1
   click_along(tab, "21,8")
-  expect drawn(tab, "#board .rear", names: "d") == "M15.00,9.00 L21.00,8.00"
+  expect attributes(tab, "#board .rear", names: "d") == "M15.00,9.00 L21.00,8.00"
   click_along(tab, "24,8")
   expect advice_text(tab).starts_with("Nothing more can be lit from here.")
   click_along(tab, "21,8")
@@ -36,7 +39,7 @@ test "a bend that's too close is refused, and both bends are marked until the ne
   expect tab.count(css(".to-nowhere")) == 1
   click_along(tab, "53,29")
   expect advice_text(tab).ends_with("bends would be 2.8 cm apart, and they need 3 cm.")
-  expect drawn(tab, ".other-bend") == "51,31" and drawn(tab, ".new-bend") == "53,29"
+  expect attributes(tab, ".other-bend") == "51,31" and attributes(tab, ".new-bend") == "53,29"
   expect layers(tab) == (1, 1)
 
   click_along(tab, "57,31 53,29")
@@ -47,30 +50,30 @@ test "the tube can change layer at a join, which isn't charged as a bend" {
   tab = open_tab("/?words=HI")
   click_along(tab, "20,22 23,22 23,6 16,22 16,14")
   expect tab.texts(css("#lit")) == ["3 of 10 strokes lit"] and layers(tab) == (3, 3)
-  expect tab.texts(css("#bill dd"))[..3] == ["$31.50", "$8.00", "$39.50"]
+  expect amounts(tab)[..3] == ["$31.50", "$8.00", "$39.50"]
 }
 
 test "a jump whose last piece is too short is refused whole, with that piece's marks" {
   tab = open_tab("/")
   click_along(tab, "42,40 53,29")
   expect advice_text(tab).starts_with("Too tight: the two marked bends would be 2.8 cm apart")
-  expect drawn(tab, ".other-bend") == "51,31" and drawn(tab, ".new-bend") == "53,29"
-  expect drawn(tab, ".tip") == "42,40" and layers(tab) == (0, 1)
+  expect attributes(tab, ".other-bend") == "51,31" and attributes(tab, ".new-bend") == "53,29"
+  expect attributes(tab, ".tip") == "42,40" and layers(tab) == (0, 1)
 }
 
 test "a jump across another is refused, and the glass in the way is marked" {
   tab = open_tab("/")
   click_along(tab, "31,17 32,10 25,25")
   expect advice_text(tab).starts_with("That would run into the marked glass")
-  expect drawn(tab, ".obstacle", names: "x1 y1 x2 y2") == "11,22,31,17"
-  expect drawn(tab, ".tip") == "32,10"
+  expect attributes(tab, ".obstacle", names: "x1 y1 x2 y2") == "11,22,31,17"
+  expect attributes(tab, ".tip") == "32,10"
 }
 
 test "one leg can't cross the other at the knee, but it can go behind" {
   tab = open_tab("/")
   click_along(tab, "31,67 36,69 36,45 42,45 50,54 36,57 30,58")
   expect advice_text(tab).starts_with("The tube would cross itself")
-  expect drawn(tab, ".room") == "36,57" and layers(tab) == (6, 1)
+  expect attributes(tab, ".room") == "36,57" and layers(tab) == (6, 1)
 
   tab.click("Go behind")
   click_along(tab, "30,58 36,57")
@@ -81,7 +84,7 @@ test "moves can be undone and redone, and so can starting over" {
   tab = open_tab("/")
   click_along(tab, "10,14 15,9")
   tab.click("Undo")
-  expect drawn(tab, ".tip") == "10,14"
+  expect attributes(tab, ".tip") == "10,14"
   tab.click("Redo")
   tab.click("Start over")
   expect layers(tab) == (0, 0)
@@ -98,9 +101,9 @@ test "the bill follows the tube, and goes back down with Undo" {
   click_along(tab, "10,14 15,9 21,8 24,8 21,8")
   expect tab.texts(css("#lit")) == ["3 of 44 strokes lit"]
   expect tab.texts(css("#bill small")) == ["9.1 cm at $1.00", "4 at $2.00"]
-  expect tab.texts(css("#bill dd")) == ["$9.10", "$8.00", "$17.10", "$191.70"]
+  expect amounts(tab) == ["$9.10", "$8.00", "$17.10", "$191.70"]
   tab.click("Undo")
-  expect tab.texts(css("#bill dd")) == ["$6.10", "$6.00", "$12.10", "$191.70"]
+  expect amounts(tab) == ["$6.10", "$6.00", "$12.10", "$191.70"]
 }
 
 test "the sign lights up at electrode B, and is scored against the master's" {
@@ -113,9 +116,9 @@ test "the sign lights up at electrode B, and is scored against the master's" {
 
   // The jumps are 13.6, 6.3, 29.1, 7.1, 12.2, 21.4 and 20 cm. The last has a join at 26,69,
   // and the other 50 joints are bends.
-  expect tab.texts(css("#bill dd")) == ["$109.70", "$100.00", "$209.70", "$191.70", "$209.70"]
+  expect amounts(tab) == ["$109.70", "$100.00", "$209.70", "$191.70", "$209.70"]
   expect tab.is_visible("That's $18.00 over the master's price.")
-  expect tab.attribute(css(".award"), "aria-label") == "2 of 3 stars"
+  expect award(tab) == "2 of 3 stars"
 }
 
 test "the guide opens and closes, and keys pressed in it don't reach the tube" {
@@ -131,7 +134,7 @@ test "the page fits a phone, where clicks still land on their corners" {
   tab = open_tab("/")
   tab.resize(360, 740)
   click_along(tab, "10,14 15,9 56,69")
-  expect layers(tab) == (2, 1) and drawn(tab, ".tip") == "56,69"
+  expect layers(tab) == (2, 1) and attributes(tab, ".tip") == "56,69"
   expect not tab.overflows_horizontally(css("html"))
 }
 
@@ -142,7 +145,7 @@ test "on a phone, a long word slides so that its far end can be reached" {
   expect tab.is_visible("Slide the pattern")
   tab.type("Slide the pattern", "100")
   click_along(tab, "98,22")
-  expect drawn(tab, ".tip") == "98,22"
+  expect attributes(tab, ".tip") == "98,22"
   expect not tab.overflows_horizontally(css("html"))
 }
 
@@ -151,7 +154,7 @@ test "on a small phone that's on its side, the foot of a long sign can be clicke
   tab.resize(568, 320)
   tab.focus("Slide the pattern")
   click_along(tab, "30,44")
-  expect drawn(tab, ".tip") == "30,44" and tab.value("Slide the pattern") == "0"
+  expect attributes(tab, ".tip") == "30,44" and tab.value("Slide the pattern") == "0"
 }
 
 test "in a window of any shape, the board has room, and no control lies over it" {
@@ -172,14 +175,14 @@ test "in a window of any shape, the board has room, and no control lies over it"
 test "the bend that's marked may be an earlier one, far from the tip" {
   tab = open_tab("/")
   click_along(tab, "5,40 15,50 6,42")
-  expect drawn(tab, ".other-bend") == "5,40" and drawn(tab, ".new-bend") == "6,42"
+  expect attributes(tab, ".other-bend") == "5,40" and attributes(tab, ".new-bend") == "6,42"
   expect advice_text(tab).contains("2.2 cm apart")
 }
 
 test "glass takes the color of its stroke" {
   tab = open_tab("/")
   click_along(tab, "10,14")
-  expect drawn(tab, "#board .front", names: "stroke") == "#ffa92e"
+  expect attributes(tab, "#board .front", names: "stroke") == "#ffa92e"
 }
 
 // Which coat of the black glass is on top at a spot, once Escape has cleared the preview away.
@@ -204,6 +207,6 @@ test "a sign with every stroke lit stays dark until the tube is brought to elect
   click_along(tab, "14,22 6,22 6,6")
   expect advice_text(tab).starts_with("Every stroke is lit.") and tab.count(css("#neon")) == 0
   click_along(tab, "14,22")
-  expect tab.is_visible("It's lit!")
-  expect tab.attribute(css(".award"), "aria-label") == "1 of 3 stars"
+  expect is_lit(tab)
+  expect award(tab) == "1 of 3 stars"
 }

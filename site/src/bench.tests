@@ -1,5 +1,8 @@
 import test_tabs { BrowserTab, css, open_tab, wait }
-import ./playing { click_along, drawn, layers, move_by, nearly_a_flamingo, prices }
+import ./playing {
+  attributes, award, click_along, layers, move_by, nearly_a_flamingo, prices, store_jobs,
+  stretches_bent,
+}
 
 with test_tabs
 
@@ -31,10 +34,10 @@ test "a tube that was saved with no join in its jump opens as it was" {
   tab = open_tab("/")
 
   // The jump to 56,26 runs under two corners that are 2.8 cm apart, so it can't be made now.
-  stops = `[{"x":42,"y":40,"is_lit":false},{"x":56,"y":26,"is_lit":false}]`
-  tab.store(:local, "jobs", `{"by_title":{"Flamingo":{"stops":` + stops + `}}}`)
+  flamingo = `{"stops":[{"x":42,"y":40,"is_lit":false},{"x":56,"y":26,"is_lit":false}]}`
+  store_jobs(tab, [("Flamingo", flamingo)])
   tab.reload()
-  expect drawn(tab, ".tip") == "56,26" and layers(tab) == (0, 2)
+  expect attributes(tab, ".tip") == "56,26" and layers(tab) == (0, 2)
 }
 
 test "the key for Redo, with nothing to redo, leaves Go behind on" {
@@ -56,12 +59,12 @@ test "Undo and Redo are saved too" {
 test "the best price is kept after a dearer try, and replaced after a cheaper one" {
   tab = open_tab("/?words=N")
   click_along(tab, "6,6 2,6 2,2 6,6 16,22 16,6")
-  expect tab.texts(css("#bill dd"))[2..] == ["$23.70", "$4.00", "$23.70"]
+  expect prices(tab) == ["$23.70", "$4.00", "$23.70"]
   tab.click("Start over")
   click_along(tab, "6,6 16,22 16,6")
   tab.click("Start over")
   click_along(tab, "6,6 2,6 2,2 6,6 16,22 16,6")
-  expect tab.texts(css("#bill dd"))[2..] == ["$23.70", "$4.00", "$4.00"]
+  expect prices(tab) == ["$23.70", "$4.00", "$4.00"]
 }
 
 const cheap_n = "6,6 16,22 16,6"
@@ -73,8 +76,6 @@ fn make_a_dear_n(tab: BrowserTab) {
   tab.click("Go behind")
   click_along(tab, "6,6 6,22 16,22 6,6 16,22 16,6")
 }
-
-fn award(tab: BrowserTab) -> Text? { tab.attribute(css(".award"), "aria-label") }
 
 test "My best brings back the cheapest tube after Start over and a reload, as one step of Undo" {
   set_time_limit(120s)
@@ -95,7 +96,7 @@ test "My best brings back the cheapest tube after Start over and a reload, as on
   expect prices(tab) == ["$4.00", "$4.00", "$4.00"] and tab.count(css("#neon")) == 1
   expect tab.is_disabled("My best")
   tab.click("Undo")
-  expect layers(tab) == (0, 0) and drawn(tab, ".tip") == "6,22" and tab.is_enabled("My best")
+  expect layers(tab) == (0, 0) and attributes(tab, ".tip") == "6,22" and tab.is_enabled("My best")
 
   tab.click("Show me")
   expect not tab.is_visible("My best")
@@ -117,7 +118,7 @@ test "no price in a save changes what its best tube costs" {
 
 test "an older save's price stays through a dearer finish, and an equal one is kept as the best" {
   tab = open_tab("/?words=N")
-  tab.store(:local, "jobs", `{"by_title":{"“N”":{"stops":[],"best":{"price":400,"stars":3}}}}`)
+  store_jobs(tab, [("“N”", `{"stops":[],"best":{"price":400,"stars":3}}`)])
   tab.reload()
   expect prices(tab) == ["$0.00", "$4.00", "$4.00"] and tab.is_disabled("My best")
   make_a_dear_n(tab)
@@ -135,7 +136,7 @@ test "a tab that hasn't heard of a cheaper tube doesn't replace it with its own"
   tab.click("Go behind")
   click_along(tab, "6,6 6,22 16,22 6,6 16,22")
   other = `{"best_stops":` + cheap_n_stops + `}`
-  tab.store(:local, "jobs", `{"by_title":{"“N”":` + other + `}}`, is_heard: false)
+  store_jobs(tab, [("“N”", other)], is_heard: false)
   click_along(tab, "16,6")
   tab.reload()
   expect prices(tab) == ["$54.90", "$4.00", "$4.00"]
@@ -186,17 +187,17 @@ test "play goes on if the save is unreadable, or there's no room for it" {
 
 test "an edited save is cut off where it leaves the sheet" {
   tab = open_tab("/")
-  stops = `[{"x":10,"y":14,"is_lit":true},{"x":190,"y":190,"is_lit":false}]`
-  tab.store(:local, "jobs", `{"by_title":{"Flamingo":{"stops":` + stops + `}}}`)
+  flamingo = `{"stops":[{"x":10,"y":14,"is_lit":true},{"x":190,"y":190,"is_lit":false}]}`
+  store_jobs(tab, [("Flamingo", flamingo)])
   tab.reload()
-  expect drawn(tab, ".tip") == "10,14" and layers(tab) == (1, 0)
+  expect attributes(tab, ".tip") == "10,14" and layers(tab) == (1, 0)
 }
 
 test "a stop that's far off one sign's sheet doesn't cost another sign its stars" {
   tab = open_tab("/")
-  flamingo = `"Flamingo":{"stops":[{"x":10,"y":14,"is_lit":true},{"x":201,"y":5,"is_lit":false}]}`
-  island = `"Island":{"best":{"price":30000,"stars":2}}`
-  tab.store(:local, "jobs", `{"by_title":{` + "{flamingo},{island}" + `}}`)
+  flamingo = `{"stops":[{"x":10,"y":14,"is_lit":true},{"x":201,"y":5,"is_lit":false}]}`
+  island = `{"best":{"price":30000,"stars":2}}`
+  store_jobs(tab, [("Flamingo", flamingo), ("Island", island)])
   tab.reload()
   expect tab.count(css("nav .earned")) == 2 and layers(tab) == (1, 0)
   tab.click("Undo")
@@ -226,10 +227,10 @@ test "whichever part of a save is spoiled, all the rest is kept" {
   part = each(Part.all)
   spoiled = whole_job.replace(part.text, each("-1", "2.5", "1e99", "null", `"x"`, "[]", `{}`))
   tab = open_tab("/?words=M")
-  tab.store(:local, "jobs", `{"by_title":{"“M”":` + spoiled + `,"“MM”":` + whole_job + `}}`)
+  store_jobs(tab, [("“M”", spoiled), ("“MM”", whole_job)])
   tab.reload()
-  (front, rear) = layers(tab)
-  expect front + rear == part.stretches_left and tab.is_visible("Your best") == part.keeps_best
+  expect stretches_bent(tab) == part.stretches_left
+    and tab.is_visible("Your best") == part.keeps_best
 
   tab.click("Hint")
   other = open_tab("/?words=MM")
@@ -239,21 +240,21 @@ test "whichever part of a save is spoiled, all the rest is kept" {
 test "a best tube is kept if the rest of its save is spoiled, and ignored if it's spoiled itself" {
   tube = cheap_n_stops
   spoiled = each("-1", "null", `"x"`, "[]", `{}`, tube.replace("22", "201"), tube)
-  n = `"“N”":{"stops":7,"best_stops":` + tube + `}`
-  m = `"“M”":{"stops":` + both_stops + `,"best_stops":` + spoiled + `}`
+  n = `{"stops":7,"best_stops":` + tube + `}`
+  m = `{"stops":` + both_stops + `,"best_stops":` + spoiled + `}`
   tab = open_tab("/?words=N")
-  tab.store(:local, "jobs", `{"by_title":{` + "{n},{m}" + `}}`)
+  store_jobs(tab, [("“N”", n), ("“M”", m)])
   tab.reload()
-  expect tab.texts(css("#bill dd"))[2..] == ["$0.00", "$4.00", "$4.00"]
+  expect prices(tab) == ["$0.00", "$4.00", "$4.00"]
   tab.visit("/?words=M")
   expect layers(tab) == (1, 1) and not tab.is_visible("Your best")
 }
 
 test "a saved score with impossible stars is ignored and replaced, and other signs keep theirs" {
   tab = open_tab("/?sign=heart")
-  heart = `"Heart":{"best":{"price":1,"stars":` + each("-2", "0", "4", "99") + `}}`
-  island = `"Island":{"best":{"price":40000,"stars":2}}`
-  tab.store(:local, "jobs", `{"by_title":{` + "{heart},{island}" + `}}`)
+  heart = `{"best":{"price":1,"stars":` + each("-2", "0", "4", "99") + `}}`
+  island = `{"best":{"price":40000,"stars":2}}`
+  store_jobs(tab, [("Heart", heart), ("Island", island)])
   tab.reload()
   stars = css("[aria-current] [role=img]")
   expect tab.attribute(stars, "aria-label") == "0 of 3 stars" and not tab.is_visible("Your best")

@@ -89,7 +89,7 @@ test "strokes that are taken as they are must be on the sheet, and already joine
   expect Drawing(draw(:pink, "10,10 30,10; 20,5 20,30")) fails :in_the_way(_)
 }
 
-// The ticket's steps for a new stroke, taken one at a time on a list, in floating point.
+// README.md's steps for joining a new stroke, taken one at a time on a list, in floating point.
 fn model(drawing: Drawing, added: Stroke) -> List<Stroke> {
   var strokes = copy drawing.strokes
   (from, to) = (added.line.from, added.line.to)

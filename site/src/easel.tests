@@ -5,7 +5,7 @@ import test_tabs { BrowserTab, css, open_blank_tab, open_tab }
 import ./design { corners_of, draw, points }
 import ./drawing { Drawing }
 import ./playing {
-  advice_text, click_along, drag_along, draw_along, draw_zed, drawn, electrodes, hold_along,
+  advice_text, attributes, click_along, drag_along, draw_along, draw_zed, electrodes, hold_along,
   lay_out, layers, lines_shown, open_phone, play_as, point_along, press_keys, prices, shelved,
 }
 import ./samples { dashes, sketched, star_path, zed_path }
@@ -53,7 +53,7 @@ test "a crossing can be nudged by 1 cm, and its four strokes are previewed and k
   tab.click("Move")
   draw_along(tab, "20,13")
   point_along(tab, "21,13", on: :sheet)
-  expect shows(tab, "10,10 20,13 30,15; 20,5 20,13 20,30") and drawn(tab, ".held") == "20,13"
+  expect shows(tab, "10,10 20,13 30,15; 20,5 20,13 20,30") and attributes(tab, ".held") == "20,13"
   expect lines_shown(tab, class: "carried[stroke='#ff4d42']") == lines_of("10,10 21,13 30,15")
   expect lines_shown(tab, class: "carried[stroke='#2cb9ff']") == lines_of("20,5 21,13 20,30")
 
@@ -124,7 +124,7 @@ test "a refused move is explained and marked, and the corner stays in hand" {
   tab = take_move_to_zed()
   draw_along(tab, "40,40 42,10")
   expect advice_text(tab).ends_with("corners would be 2.0 cm apart, and they need 3 cm.")
-  expect drawn(tab, ".other-bend") == "40,10" and drawn(tab, ".new-bend") == "42,10"
+  expect attributes(tab, ".other-bend") == "40,10" and attributes(tab, ".new-bend") == "42,10"
   draw_along(tab, "10,40")
   expect advice_text(tab).starts_with("There's already a corner there")
   draw_along(tab, "20,5")
@@ -151,7 +151,7 @@ test "whatever lets go of a corner leaves it unmoved, and the next click doesn't
     tab.press_in("Move", "enter")
     tab.focus(css("#sheet"))
     press_keys(tab, "{"left ".repeat(16)} {"down ".repeat(16)} {"up ".repeat(8)} right right enter")
-    expect drawn(tab, ".held") == "10,40"
+    expect attributes(tab, ".held") == "10,40"
     tab.press("down")
     match way {
       "escape" | "ctrl+z" | "ctrl+shift+z" => tab.press_in("Move", way)
@@ -208,7 +208,7 @@ test "a drag can nudge a corner by 1 cm, but a shaky click only picks it up" {
   hold_along(tab, "41,41", on: :sheet)
   tab.point_at(css("#sheet"), 41.6, 41.0)
   tab.pointer_up()
-  expect shows(tab, "10,10 41,10 10,40 40,40") and drawn(tab, ".held") == "40,40"
+  expect shows(tab, "10,10 41,10 10,40 40,40") and attributes(tab, ".held") == "40,40"
 
   // The second click goes where it ends, however far it slides.
   drag_along(tab, "10,10 50,50", on: :sheet)
@@ -301,7 +301,8 @@ test "a corner of the largest drawing can be moved" {
   expect shows(tab, "{dashes(79)}; 67,67 79,79")
 }
 
-// The ticket's words for a move, on a save. It's none if the move should be refused.
+// Moves a corner in a save, with its strokes and any electrode that was placed on it. It's none if
+// the corner would land on another, or the drawing would break a rule.
 fn model(before: SavedDraft, from: Point, to: Point) -> SavedDraft? {
   if to != from and corners_of(before.strokes).has(to) { return none }
   var after = copy before

@@ -1,7 +1,7 @@
 import random
 import test_tabs { BrowserTab, css, open_tab }
 import ./playing {
-  click_along, drag_along, drawn, hold_along, layers, nearly_a_flamingo, point_along,
+  attributes, click_along, drag_along, hold_along, layers, nearly_a_flamingo, point_along,
 }
 
 with test_tabs
@@ -9,20 +9,20 @@ with test_tabs
 test "a quick, rough drag lights each stroke, and slipping off the line wastes nothing" {
   tab = open_tab("/")
   drag_along(tab, "11,22 9,14 19,3 28,4 33,11 45,12")
-  expect layers(tab) == (5, 0) and drawn(tab, ".tip") == "32,10"
+  expect layers(tab) == (5, 0) and attributes(tab, ".tip") == "32,10"
 }
 
 test "a drag from another corner jumps there first" {
   tab = open_tab("/")
   drag_along(tab, "29,35 37,40 45,38")
-  expect layers(tab) == (2, 1) and drawn(tab, ".tip") == "45,38"
+  expect layers(tab) == (2, 1) and attributes(tab, ".tip") == "45,38"
 }
 
 test "a drag back along a lit stroke doubles back behind it" {
   tab = open_tab("/")
   click_along(tab, "10,14")
   drag_along(tab, "10,14 11,22")
-  expect layers(tab) == (1, 1) and drawn(tab, ".tip") == "11,22"
+  expect layers(tab) == (1, 1) and attributes(tab, ".tip") == "11,22"
 }
 
 test "a drag whose first jump is refused does nothing more" {
@@ -117,7 +117,7 @@ test "the keyboard alone can light a stroke, and bend on bare paper" {
   tab.press("shift+down")
   expect tab.texts(css("#aim")) == ["18 across, 17 down: behind."]
   tab.press("space")
-  expect layers(tab) == (1, 1) and drawn(tab, ".tip") == "18,17"
+  expect layers(tab) == (1, 1) and attributes(tab, ".tip") == "18,17"
 }
 
 test "a drag that finishes the sign isn't still going after Undo" {

@@ -7,7 +7,10 @@ import ./design { Tint }
 import ./link
 import ./master
 import ./moves
-import ./playing { click_along, draw_along, drawn, lay_out, layers, play_as, prices }
+import ./playing {
+  attributes, click_along, draw_along, is_lit, lay_out, layers, play_as, store_jobs, stretches_bent,
+  total,
+}
 import ./samples { drawn_sign, sun }
 import ./saved { Job, Jobs }
 import ./tube { Tube }
@@ -21,18 +24,14 @@ fn tangle_the_sun() -> BrowserTab {
   play_as(tab, "Sun")
   click_along(tab, "40,10 29,12")
   for _ in 0..2 { tab.click("Hint") }
-  expect drawn(tab, ".tip") == "19,61" and prices(tab)[0] == "$59.60"
+  expect attributes(tab, ".tip") == "19,61" and total(tab) == "$59.60"
   tab
 }
 
-fn is_lit(tab: BrowserTab) -> Bool { tab.is_visible("It's lit!") }
-
-fn stretches(tab: BrowserTab) -> Int { layers(tab).0 + layers(tab).1 }
-
 fn expect_a_hint(tab: BrowserTab) {
-  before = stretches(tab)
+  before = stretches_bent(tab)
   tab.click("Hint")
-  expect is_lit(tab) or stretches(tab) == before + 1
+  expect is_lit(tab) or stretches_bent(tab) == before + 1
 }
 
 fn finish_by_hints(tab: BrowserTab) {
@@ -47,7 +46,7 @@ test "hints finish their route, with a reload before each" {
     expect_a_hint(tab)
   }
 
-  expect prices(tab)[0] == "$205.40"
+  expect total(tab) == "$205.40"
 }
 
 test "hints finish two signs, though each had one in the middle of the other's" {
@@ -59,7 +58,7 @@ test "hints finish two signs, though each had one in the middle of the other's" 
 
   tab.click(css(".name", text: "Sun"))
   finish_by_hints(tab)
-  expect prices(tab)[0] == "$205.40"
+  expect total(tab) == "$205.40"
   tab.click(css(".name", text: "Heart"))
   finish_by_hints(tab)
 }
@@ -105,17 +104,15 @@ test "after any careless start, hints keep to the first one's route, whatever co
     start = moves.reach(copy start, corner) catch _ { continue }
   }
 
-  var jobs = Jobs {}
-  jobs.by_title[link.key(sign)] = Job { stops: saved.stops(start) }
   tab = open_tab(sun_address(spokes, :pink))
-  tab.store(:local, "jobs", json.encode(jobs))
+  store_jobs(tab, [(link.key(sign), json.encode(Job { stops: saved.stops(start) }))])
 
   route = master.finish(start) else panic("this start gets no hint")
   for count in start.stretches.size + 1..=route.stretches.size {
     hint_after(tab, Interlude.all[rng.below(Interlude.all.size)], spokes)
     tube = route.cut_to(count)
-    expect prices(tab)[0] == bill.dollars(bill.Bill(tube.stretches).total())
-    expect is_lit(tab) or drawn(tab, ".tip") == "{tube.tip().x},{tube.tip().y}"
+    expect total(tab) == bill.dollars(bill.Bill(tube.stretches).total())
+    expect is_lit(tab) or attributes(tab, ".tip") == "{tube.tip().x},{tube.tip().y}"
   }
 
   expect is_lit(tab)
@@ -133,7 +130,7 @@ test "hints finish their route when nothing can be saved" {
   expect_a_hint(tab)
   tab.back()
   finish_by_hints(tab)
-  expect prices(tab)[0] == "$205.40"
+  expect total(tab) == "$205.40"
 }
 
 test "a saved route is kept if the rest of its save is spoiled, and ignored if it's spoiled itself" {
@@ -147,7 +144,7 @@ test "a saved route is kept if the rest of its save is spoiled, and ignored if i
   lit_twice = `{"x":6,"y":6,"is_lit":true},{"x":6,"y":22,"is_lit":true}`
   for spoiled in ["7", "[]", "[7]", `[{"x":201,"y":6,"is_lit":false}]`, "[{lit_twice}]"] {
     job = `{"stops":[{"x":6,"y":6,"is_lit":false}],"route_stops":` + spoiled + `}`
-    tab.store(:local, "jobs", `{"by_title":{"“N”":` + job + `}}`)
+    store_jobs(tab, [("“N”", job)])
     tab.visit("/?words=N")
     expect layers(tab) == (0, 1)
     finish_by_hints(tab)

@@ -1,5 +1,5 @@
 import test_tabs { BrowserTab, css, open_tab, wait }
-import ./playing { advice_text, drawn, layers, move_by }
+import ./playing { advice_text, attributes, layers, move_by }
 
 with test_tabs
 
@@ -37,19 +37,19 @@ test "all round a bend, the tip and a corner, both bends are marked just when th
 
     move_by(tab, x - 11, y - 14)
     if not is_fair and crowded is [(other, gap)] {
-      expect drawn(tab, ".new-bend") == "{x},{y}" and drawn(tab, ".other-bend") == other
-      expect drawn(tab, ".room", names: "cx cy r") == "{other},3"
+      expect attributes(tab, ".new-bend") == "{x},{y}" and attributes(tab, ".other-bend") == other
+      expect attributes(tab, ".room", names: "cx cy r") == "{other},3"
       expect advice_text(tab).contains("would be {gap} cm apart")
-      expect drawn(tab, ".tip") == "11,14" and layers(tab) == (0, 2)
+      expect attributes(tab, ".tip") == "11,14" and layers(tab) == (0, 2)
     } else {
       expect tab.count(css(".crowded")) == 0
     }
 
     // This puts the tube back, and clears any marks.
-    was_moved = drawn(tab, ".tip") != "11,14"
+    was_moved = attributes(tab, ".tip") != "11,14"
     tab.press("ctrl+z")
     if not was_moved { tab.press("ctrl+shift+z") }
-    expect drawn(tab, ".tip") == "11,14" and tab.count(css(".fault")) == 0
+    expect attributes(tab, ".tip") == "11,14" and tab.count(css(".fault")) == 0
   }
 }
 

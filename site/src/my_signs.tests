@@ -2,8 +2,8 @@ import json
 import test_tabs { BrowserTab, css, open_tab }
 import ./link
 import ./playing {
-  click_along, draw_along, draw_zed, electrodes, lay_out, layers, place_on_zed, play_as, prices,
-  shelved, stock, strokes_drawn,
+  click_along, draw_along, draw_zed, electrodes, is_lit, lay_out, layers, place_on_zed, play_as,
+  prices, shelved, stock, stretches_bent, strokes_drawn,
 }
 import ./samples { drawn_sign, star_path, sun, zed_path }
 
@@ -25,7 +25,7 @@ test "a sign that's played goes on the shelf, and has its stars after a reload" 
   tab.visit("/?sign=heart")
   expect shelved(tab) == ["Zed 3"] and tab.is_visible("My signs")
   tab.click(css(".name", text: "Zed"))
-  expect tab.is_visible("It's lit!") and tab.texts(css("[aria-current] .name")) == ["Zed"]
+  expect is_lit(tab) and tab.texts(css("[aria-current] .name")) == ["Zed"]
 }
 
 test "the same strokes and electrodes are the same sign, and a picture's name isn't the picture" {
@@ -42,7 +42,7 @@ test "the same strokes and electrodes are the same sign, and a picture's name is
   expect tab.count(css("[aria-current]")) == 1 and tab.count(css("nav .earned")) == 3
 
   tab.visit("/")
-  expect layers(tab).0 + layers(tab).1 == 1 and not tab.is_visible("Your best")
+  expect stretches_bent(tab) == 1 and not tab.is_visible("Your best")
 
   tab.click("Edit Flamingo")
   draw_along(tab, "40,40 40,60")

@@ -1,6 +1,7 @@
 import test_tabs { css, open_tab, role }
 import ./playing {
-  click_along, draw_along, draw_zed, electrodes, lay_out, play_as, prices, strokes_drawn,
+  award, click_along, draw_along, draw_zed, electrodes, is_lit, lay_out, play_as, prices,
+  strokes_drawn,
 }
 import ./samples { dashes, star_path, sun, zed_path }
 
@@ -12,8 +13,7 @@ test "a drawn sign plays as a picture does, and keeps its tube" {
   draw_zed(tab)
   expect prices(tab) == ["$0.00", "$4.00"] and electrodes(tab) == "10 10, 40 40"
   click_along(tab, "40,10 10,40 40,40")
-  expect tab.is_visible("It's lit!")
-    and tab.attribute(css(".award"), "aria-label") == "3 of 3 stars"
+  expect is_lit(tab) and award(tab) == "3 of 3 stars"
   tab.click("Start over")
   tab.reload()
   tab.click("My best")

@@ -77,13 +77,18 @@ pub fn move_by(tab: BrowserTab, dx: Int, dy: Int) {
 }
 
 // Some attributes of one element, joined by commas.
-pub fn drawn(tab: BrowserTab, selector: Str, names: Str = "cx cy") -> Text {
+pub fn attributes(tab: BrowserTab, selector: Str, names: Str = "cx cy") -> Text {
   names.words().list().map(name => tab.attribute(css(selector), name) else "?").join(",")
 }
 
 // How many stretches are drawn on the front, and how many on the rear.
 pub fn layers(tab: BrowserTab) -> (Int, Int) {
   (tab.count(css("#board .front")), tab.count(css("#board .rear")))
+}
+
+pub fn stretches_bent(tab: BrowserTab) -> Int {
+  (front, rear) = layers(tab)
+  front + rear
 }
 
 pub fn advice_text(tab: BrowserTab) -> Text { tab.texts(css("#advice")).join("") }
@@ -118,6 +123,12 @@ pub fn stock(tab: BrowserTab, signs: [Drawn]) {
   tab.store(:local, "my_signs", json.encode(SavedSigns { codes: signs.map(it => link.write(it)) }))
 }
 
+// Replaces the saved jobs with these, each of which is a sign's key and the JSON for its job.
+pub fn store_jobs(tab: BrowserTab, jobs: [(Str, Str)], is_heard: Bool = true) {
+  members = jobs.map(((key, job)) => "{json.quote(key)}:{job}").join(",")
+  tab.store(:local, "jobs", `{"by_title":{` + members + `}}`, is_heard: is_heard)
+}
+
 pub fn play_as(tab: BrowserTab, name: Str) {
   tab.type("Name", name)
   tab.click("Play it")
@@ -138,8 +149,18 @@ pub fn place_on_zed(tab: BrowserTab) {
   draw_along(tab, "40,40")
 }
 
+// Every amount on the bill: for wasted glass, for bends, and then the `prices`.
+pub fn amounts(tab: BrowserTab) -> List<Text> { tab.texts(css("#bill dd")) }
+
 // The total, the master's price and any best price.
-pub fn prices(tab: BrowserTab) -> List<Text> { tab.texts(css("#bill dd"))[2..].list() }
+pub fn prices(tab: BrowserTab) -> List<Text> { amounts(tab)[2..].list() }
+
+pub fn total(tab: BrowserTab) -> Text { prices(tab)[0] }
+
+pub fn is_lit(tab: BrowserTab) -> Bool { tab.is_visible("It's lit!") }
+
+// The verdict's stars, as in "2 of 3 stars".
+pub fn award(tab: BrowserTab) -> Text? { tab.attribute(css(".award"), "aria-label") }
 
 // Each of my signs and its stars, as in "Zed 3", once the master has priced them.
 pub fn shelved(tab: BrowserTab) -> List<Text> {
@@ -155,7 +176,7 @@ pub fn lines_shown(tab: BrowserTab, class: Str = "stroke") -> Text {
   List
     .filled_by(tab.count(css("#sheet .{class}")), i => {
       one = "#sheet :nth-child({i + 1} of .{class})"
-      "{drawn(tab, one, names: "x1 y1")} {drawn(tab, one, names: "x2 y2")}"
+      "{attributes(tab, one, names: "x1 y1")} {attributes(tab, one, names: "x2 y2")}"
     })
     .join("; ")
 }

@@ -6,7 +6,7 @@ import ./design { points }
 import ./geometry { Point }
 import ./lettering
 import ./moves
-import ./playing { drawn, layers, move_by }
+import ./playing { attributes, is_lit, layers, move_by, prices }
 import ./tube { Tube }
 
 with test_tabs
@@ -108,15 +108,15 @@ fn Model.play(edit self, tab: BrowserTab, step: Step, edit rng: random.Rng) {
 fn Model.expect_shown(self, tab: BrowserTab) {
   glass = @tube.stretches
   lit = glass.count(it => it.layer == :front)
-  expect tab.is_visible("It's lit!") == @tube.is_finished()
+  expect is_lit(tab) == @tube.is_finished()
   if not @tube.is_finished() {
-    expect drawn(tab, ".tip") == "{@tube.tip().x},{@tube.tip().y}"
+    expect attributes(tab, ".tip") == "{@tube.tip().x},{@tube.tip().y}"
     expect layers(tab) == (lit, glass.size - lit)
   }
 
   best_price = @best().map(it => price_of(it))
-  prices = [some(price_of(@tube)), some(masters_price), best_price].filter_map(it => it)
-  expect tab.texts(css("#bill dd"))[2..] == prices.map(it => bill.dollars(it))
+  cents = [some(price_of(@tube)), some(masters_price), best_price].filter_map(it => it)
+  expect prices(tab) == cents.map(it => bill.dollars(it))
   expect tab.is_disabled("Undo") == @past.is_empty()
     and tab.is_disabled("Redo") == @future.is_empty()
   expect tab.is_disabled("My best") == (@finishes.is_empty() or @best() == @tube)

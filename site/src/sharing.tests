@@ -4,7 +4,7 @@ import ./design { draw }
 import ./draft { Draft }
 import ./drawing { Drawing }
 import ./geometry { point }
-import ./playing { drawn, electrodes, layers, play_as, prices, shelved }
+import ./playing { attributes, electrodes, layers, play_as, prices, shelved, stretches_bent }
 import ./samples { drawn_sign, zed_path }
 
 with test_tabs
@@ -27,7 +27,7 @@ test "a friend gets the same sign without my tube, and it joins their shelf only
 
   friend = open_tab(mine.address(), browser: "friend")
   expect friend.texts(css("#name")) == [name] and electrodes(friend) == "10 10, 40 40"
-  expect drawn(friend, ".wash[stroke='#ff4d42']", names: "x1 y1 x2 y2") == "10,10,40,10"
+  expect attributes(friend, ".wash[stroke='#ff4d42']", names: "x1 y1 x2 y2") == "10,10,40,10"
   expect friend.count(css(".wash[stroke='#35d97a']")) == 2
   expect prices(friend) == ["$0.00", "$4.00"] and layers(friend) == (0, 0)
 
@@ -44,7 +44,7 @@ test "a link to a sign that I have opens as it was sent, and leaves my shelf alo
   tab.click("Keep")
   tab.click("Hint")
   tab.visit(sign.address_of(drawn_sign(zed_path, "Theirs", tint: :blue)))
-  expect tab.texts(css("#name")) == ["Theirs"] and layers(tab).0 + layers(tab).1 == 1
+  expect tab.texts(css("#name")) == ["Theirs"] and stretches_bent(tab) == 1
   expect shelved(tab) == ["Mine 0"] and not tab.is_visible("Keep")
 }
 

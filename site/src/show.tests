@@ -1,5 +1,7 @@
 import test_tabs { css, open_tab, wait }
-import ./playing { advice_text, click_along, drawn, layers, move_by }
+import ./playing {
+  advice_text, amounts, attributes, award, click_along, is_lit, layers, move_by, store_jobs,
+}
 
 with test_tabs
 
@@ -7,7 +9,7 @@ test "hints alone finish the sign at the master's price, and then do nothing mor
   tab = open_tab("/")
   for _ in 0..55 { tab.press("h") }
   expect tab.is_visible("You matched the master's price.") and tab.is_disabled("Hint")
-  expect tab.attribute(css(".award"), "aria-label") == "3 of 3 stars"
+  expect award(tab) == "3 of 3 stars"
 
   tab.click("Switch off")
   expect tab.count(css("#neon")) == 0 and tab.count(css("#exhibit .front")) == 44
@@ -20,7 +22,7 @@ test "a hint goes on from the player's own tube" {
   tab = open_tab("/")
   click_along(tab, "16,69")
   tab.click("Hint")
-  expect layers(tab) == (1, 1) and drawn(tab, ".tip") == "21,67"
+  expect layers(tab) == (1, 1) and attributes(tab, ".tip") == "21,67"
 }
 
 test "a hint says so when the master finds no way on" {
@@ -39,7 +41,7 @@ test "asking a stumped master again and again doesn't hang the page" {
 
   // This saved jump has no join at the first H's right foot, so the tube can't change layer there.
   job = `{"stops":[{"x":20,"y":22,"is_lit":false}]}`
-  tab.store(:local, "jobs", `{"by_title":{"“HH888888 88888888”":` + job + `}}`)
+  store_jobs(tab, [("“HH888888 88888888”", job)])
   tab.reload()
   other = open_tab("/?words=N")
   for _ in 0..60 {
@@ -70,7 +72,7 @@ test "watching the master, to the end or not, leaves the player's tube alone" {
   tab.press("ctrl+z")
   wait(10s)
   expect tab.count(css("#neon")) == 1 and tab.count(css("#verdict")) == 0
-  expect tab.texts(css("#bill dd")) == ["$93.70", "$98.00", "$191.70", "$191.70"]
+  expect amounts(tab) == ["$93.70", "$98.00", "$191.70", "$191.70"]
   tab.click("Back to my tube")
 
   tab.click("Show me")
@@ -83,10 +85,10 @@ test "watching the master, to the end or not, leaves the player's tube alone" {
 test "on HI, a jump to the I's left foot is one move, and hints can finish the sign from there" {
   tab = open_tab("/?words=HI")
   click_along(tab, "20,22")
-  expect tab.texts(css("#bill dd"))[..3] == ["$14.00", "$0.00", "$14.00"]
+  expect amounts(tab)[..3] == ["$14.00", "$0.00", "$14.00"]
   tab.click("Undo")
   expect layers(tab) == (0, 0)
   tab.click("Redo")
   for _ in 0..30 { tab.press("h") }
-  expect tab.is_visible("It's lit!")
+  expect is_lit(tab)
 }

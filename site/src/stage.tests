@@ -5,7 +5,7 @@ import ./draft { Draft }
 import ./drawn { Drawn }
 import ./geometry { Point, point }
 import ./link
-import ./playing { click_along, lay_out, open_phone, play_as, prices }
+import ./playing { click_along, lay_out, open_phone, play_as, total }
 import ./samples { sketched }
 
 with test_tabs
@@ -22,7 +22,7 @@ test "a tap that finishes a sign where its switch appears leaves it on, and the 
   play_as(tab, "Tick")
   click_along(tab, "40,60 {end}", with_a: :finger)
   wait(1s)
-  expect is_switched_on(tab) and prices(tab)[0] == "$2.00"
+  expect is_switched_on(tab) and total(tab) == "$2.00"
   tab.tap("Switch off")
   expect tab.count(css("#neon")) == 0 and tab.is_visible("Switch on")
 }

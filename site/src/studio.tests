@@ -1,7 +1,7 @@
 import test_tabs { BrowserTab, css, open_blank_tab, open_tab }
 import ./playing {
-  advice_text, click_along, draw_along, drawn, electrodes, lay_out, layers, open_phone, press_keys,
-  strokes_drawn,
+  advice_text, attributes, click_along, draw_along, electrodes, lay_out, open_phone, press_keys,
+  stretches_bent, strokes_drawn,
 }
 import ./samples { dashes, star_path, zed_path }
 
@@ -21,7 +21,7 @@ test "a drawing and its electrodes survive a reload, with the pen lifted" {
   expect tab.texts(css("[aria-current]")) == ["Draw your own"]
   draw_along(tab, zed_path)
   expect strokes_drawn(tab) == 3 and electrodes(tab) == "10 40, 40 10"
-  expect drawn(tab, ".pen") == "40,40"
+  expect attributes(tab, ".pen") == "40,40"
 
   tab.click("Place A")
   draw_along(tab, "25,10 11,11")
@@ -29,7 +29,7 @@ test "a drawing and its electrodes survive a reload, with the pen lifted" {
   draw_along(tab, "60,60 70,60")
   tab.reload()
   expect strokes_drawn(tab) == 4 and electrodes(tab) == "10 10, 70 60"
-  expect drawn(tab, ".stroke[x1='60']", names: "stroke") == "#35d97a"
+  expect attributes(tab, ".stroke[x1='60']", names: "stroke") == "#35d97a"
   expect tab.count(css(".pen")) == 0
 }
 
@@ -39,7 +39,8 @@ test "a stroke that splits another is one step of Undo, and so are Clear and Era
   draw_along(tab, "10,10 30,15; 20,5 20,30")
   expect strokes_drawn(tab) == 4 and meeting_at(tab, 20, 13) == 4
   tab.click("Undo")
-  expect drawn(tab, ".stroke", names: ends) == "10,10,30,15" and drawn(tab, ".pen") == "20,5"
+  expect attributes(tab, ".stroke", names: ends) == "10,10,30,15"
+    and attributes(tab, ".pen") == "20,5"
   tab.press("ctrl+shift+z")
   tab.click("Clear")
   expect strokes_drawn(tab) == 0
@@ -62,12 +63,12 @@ test "a refused stroke is explained and marked, and leaves the drawing and the p
   tab = open_tab("/?sheet")
   draw_along(tab, "10,10 40,10; 12,4 12,20")
   expect advice_text(tab).ends_with("corners would be 2.0 cm apart, and they need 3 cm.")
-  expect drawn(tab, ".other-bend") == "10,10" and drawn(tab, ".new-bend") == "12,10"
-  expect strokes_drawn(tab) == 1 and drawn(tab, ".pen") == "12,4"
+  expect attributes(tab, ".other-bend") == "10,10" and attributes(tab, ".new-bend") == "12,10"
+  expect strokes_drawn(tab) == 1 and attributes(tab, ".pen") == "12,4"
 
   draw_along(tab, "; 20,10 50,10")
   expect advice_text(tab).starts_with("The marked stroke is in the way.")
-  expect drawn(tab, ".obstacle", names: ends) == "10,10,40,10" and strokes_drawn(tab) == 1
+  expect attributes(tab, ".obstacle", names: ends) == "10,10,40,10" and strokes_drawn(tab) == 1
   draw_along(tab, "20,30")
   expect strokes_drawn(tab) == 3 and tab.count(css(".fault")) == 0
 }
@@ -94,7 +95,7 @@ test "the keyboard alone can draw, lift the pen, place an electrode and erase" {
   tab.press_in(css("#sheet"), "left")
   expect tab.texts(css("#aim")) == ["The stroke from 35 across, 40 down to 36 across, 30 down."]
   tab.press("enter")
-  expect drawn(tab, ".stroke", names: ends) == "41,30,41,35"
+  expect attributes(tab, ".stroke", names: ends) == "41,30,41,35"
 }
 
 test "on a phone, the sheet and its tools fit, and a tap draws but a pinch doesn't" {
@@ -108,7 +109,7 @@ test "on a phone, the sheet and its tools fit, and a tap draws but a pinch doesn
   tab.finger_down(sheet, 10.0, 60.0, finger: 2)
   tab.finger_up(finger: 2)
   tab.finger_up()
-  expect drawn(tab, ".stroke", names: ends) == "1,1,79,79"
+  expect attributes(tab, ".stroke", names: ends) == "1,1,79,79"
   expect not tab.overflows_horizontally(css("html"))
   for box in tab.bounding_boxes(css("#sheet, button, input")) {
     expect box.x >= 0.0 and box.x + box.width <= 390.0
@@ -121,7 +122,7 @@ test "keys on the sheet don't reach the tube" {
   tab.click("Draw your own")
   press_keys(tab, "ctrl+z h h")
   tab.back()
-  expect layers(tab).0 + layers(tab).1 == 1
+  expect stretches_bent(tab) == 1
 }
 
 test "two tabs draw on one sheet, and Undo can't erase the other's work" {
