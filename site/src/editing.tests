@@ -3,9 +3,10 @@ import json
 import test_tabs { BrowserTab, css, open_tab }
 import ./draft { SavedDraft }
 import ./playing {
-  draw_along, draw_zed, electrodes, lines_shown, play_as, prices, shelved, strokes_drawn,
+  draw_along, draw_zed, electrodes, finish_zed, lay_out, lines_shown, play_as, prices, shelved,
+  stock, strokes_drawn,
 }
-import ./samples { ell_path }
+import ./samples { drawn_sign, ell_path, star_path, zed_path }
 
 with test_tabs
 
@@ -22,6 +23,52 @@ fn erase_zed(tab: BrowserTab) {
 
 fn will_replace_zed(tab: BrowserTab) -> Bool {
   tab.texts(css("#replaces")) == ["This will replace Zed on your shelf."]
+}
+
+fn on_the_sheet(tab: BrowserTab) -> (Int, Text, Bool) {
+  (strokes_drawn(tab), tab.value("Name"), tab.count(css("#replaces")) == 1)
+}
+
+test "Edit is one step of Undo, which brings back the drawing and its name" {
+  tab = open_tab("/?sheet")
+  stock(tab, [drawn_sign(star_path, "Star")])
+  lay_out(tab, zed_path)
+  tab.type("Name", "Zed")
+  tab.click("Edit Star")
+  tab.click("Replace")
+  expect on_the_sheet(tab) == (15, "Star", true)
+  tab.click("Undo")
+  expect on_the_sheet(tab) == (3, "Zed", false)
+  tab.click("Redo")
+  tab.reload()
+  expect on_the_sheet(tab) == (15, "Star", true)
+}
+
+test "an Edit replaces its sign in place, but not once the sheet has been cleared or played" {
+  set_time_limit(120s)
+  tab = open_tab("/")
+  stock(tab, [drawn_sign(zed_path, "Zed"), drawn_sign(star_path, "Star")])
+  tab.click("Edit Zed")
+  draw_along(tab, "40,40 60,40")
+  play_as(tab, "Longer")
+  expect shelved(tab) == ["Longer 0", "Star 0"] and electrodes(tab) == "10 40, 60 40"
+
+  tab.back()
+  draw_along(tab, "60,40 70,50")
+  play_as(tab, "Longest")
+  tab.click("Edit Star")
+  tab.click("Clear")
+  draw_along(tab, "10,10 20,20")
+  play_as(tab, "Dash")
+  expect shelved(tab) == ["Longer 0", "Star 0", "Longest 0", "Dash 0"]
+}
+
+test "a sign that's renamed shows its name as typed, and keeps its best" {
+  set_time_limit(120s)
+  tab = finish_zed()
+  tab.click("Edit Zed")
+  play_as(tab, "<b>Jo & Zoë?</b>")
+  expect shelved(tab) == ["<b>Jo & Zoë?</b> 3"] and prices(tab) == ["$4.00", "$4.00", "$4.00"]
 }
 
 test "erasing every stroke ends an Edit, so the next drawing leaves the sign on the shelf" {

@@ -1,6 +1,6 @@
 // Steps and questions that the page tests share.
 import json
-import test_tabs { BrowserTab, becomes_true, css, open_blank_tab }
+import test_tabs { BrowserTab, becomes_true, css, open_blank_tab, open_tab }
 import ./collection { SavedSigns }
 import ./design { points }
 import ./draft { Draft }
@@ -140,6 +140,15 @@ pub fn draw_zed(tab: BrowserTab) {
   draw_along(tab, zed_path)
   place_on_zed(tab)
   play_as(tab, "Zed")
+}
+
+// Takes one hint on the flamingo, and then draws the Z and lights it.
+pub fn finish_zed() -> BrowserTab {
+  tab = open_tab("/")
+  tab.click("Hint")
+  draw_zed(tab)
+  click_along(tab, "40,10 10,40 40,40")
+  tab
 }
 
 pub fn place_on_zed(tab: BrowserTab) {

@@ -125,13 +125,6 @@ test "keys on the sheet don't reach the tube" {
   expect stretches_bent(tab) == 1
 }
 
-test "two tabs draw on one sheet, and Undo can't erase the other's work" {
-  (first, second) = (open_tab("/?sheet"), open_tab("/?sheet"))
-  draw_along(first, "10,10 30,10")
-  draw_along(second, "10,20 30,20")
-  expect strokes_drawn(first) == 2 and strokes_drawn(second) == 2 and first.is_disabled("Undo")
-}
-
 test "a saved drawing that's damaged gives a clear sheet" {
   tab = open_tab("/?sheet")
   lay_out(tab, star_path)

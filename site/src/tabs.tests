@@ -1,9 +1,18 @@
 // The drawing sheet, when it's open in two tabs.
 import test_tabs { BrowserTab, css, open_tab }
-import ./playing { draw_along, draw_zed, electrodes, lay_out, lines_shown, play_as, stock }
+import ./playing {
+  draw_along, draw_zed, electrodes, lay_out, lines_shown, play_as, stock, strokes_drawn,
+}
 import ./samples { drawn_sign, ell_path, star_path, zed_path }
 
 with test_tabs
+
+test "two tabs draw on one sheet, and Undo can't erase the other's work" {
+  (first, second) = (open_tab("/?sheet"), open_tab("/?sheet"))
+  draw_along(first, "10,10 30,10")
+  draw_along(second, "10,20 30,20")
+  expect strokes_drawn(first) == 2 and strokes_drawn(second) == 2 and first.is_disabled("Undo")
+}
 
 test "a name that's typed in another tab arrives and leaves Undo, but a stroke there ends it" {
   set_time_limit(120s)

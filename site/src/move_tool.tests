@@ -3,7 +3,9 @@ import json
 import random
 import test_tabs { BrowserTab, css, open_blank_tab, open_tab }
 import ./design { corners_of, draw, points }
+import ./draft { Draft, SavedDraft }
 import ./drawing { Drawing }
+import ./geometry { Point, line, point }
 import ./playing {
   advice_text, attributes, click_along, drag_along, draw_along, draw_zed, electrodes, hold_along,
   lay_out, layers, lines_shown, open_phone, play_as, point_along, press_keys, prices, shelved,
