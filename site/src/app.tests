@@ -1,7 +1,7 @@
 import test_tabs { BrowserTab, css, open_tab, wait }
 import ./playing {
-  advice_text, amounts, attributes, award, click_along, is_lit, layers, nearly_a_flamingo,
-  point_along,
+  advice_text, amounts, attributes, award, click_along, draw_along, electrodes, is_lit, layers,
+  nearly_a_flamingo, play_as, point_along, total,
 }
 
 with test_tabs
@@ -209,4 +209,19 @@ test "a sign with every stroke lit stays dark until the tube is brought to elect
   click_along(tab, "14,22")
   expect is_lit(tab)
   expect award(tab) == "1 of 3 stars"
+}
+
+test "a jump that runs on under B doesn't stop there, even with every stroke lit" {
+  set_time_limit(120s)
+  tab = open_tab("/?sheet")
+  draw_along(tab, "10,10 30,10 30,30")
+  play_as(tab, "Hook")
+  expect electrodes(tab) == "10 10, 30 10"
+  click_along(tab, "30,10 30,30 30,4")
+  expect not is_lit(tab) and total(tab) == "$30.00"
+  expect advice_text(tab) == "Every stroke is lit. Bring the tube to electrode B to switch on."
+  tab.click("Undo")
+  expect total(tab) == "$2.00"
+  click_along(tab, "30,10")
+  expect is_lit(tab) and total(tab) == "$24.00"
 }

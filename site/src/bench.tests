@@ -131,6 +131,20 @@ test "an older save's price stays through a dearer finish, and an equal one is k
   expect prices(tab) == ["$4.00", "$4.00", "$4.00"]
 }
 
+// Players' browsers hold saves in this form, so a new name in the code mustn't change it.
+test "a save is written with the names that it has always had" {
+  tab = open_tab("/?words=N")
+  bare = `"best":{"price":900,"stars":1}`
+  store_jobs(tab, [("“N”", `{` + bare + `}`)])
+  tab.click("Hint")
+  (opening, closing) = (`{"by_title":{"“N”":{"stops":`, `,"route_stops":` + cheap_n_stops + `}}}`)
+  expect tab.stored(:local, "jobs") == opening + `[{"x":6,"y":6,"is_lit":true}],` + bare + closing
+
+  for _ in 0..2 { tab.click("Hint") }
+  expect tab.stored(:local, "jobs")
+    == opening + cheap_n_stops + `,"best_stops":` + cheap_n_stops + closing
+}
+
 test "a tab that hasn't heard of a cheaper tube doesn't replace it with its own" {
   tab = open_tab("/?words=N")
   tab.click("Go behind")

@@ -3,8 +3,8 @@ import json
 import test_tabs { BrowserTab, css, open_tab }
 import ./draft { SavedDraft }
 import ./playing {
-  draw_along, draw_zed, electrodes, finish_zed, lay_out, lines_shown, play_as, prices, shelved,
-  stock, strokes_drawn,
+  click_along, draw_along, draw_zed, electrodes, finish_zed, lay_out, lines_shown, play_as, prices,
+  shelved, stock, strokes_drawn,
 }
 import ./samples { drawn_sign, ell_path, star_path, zed_path }
 
@@ -61,6 +61,40 @@ test "an Edit replaces its sign in place, but not once the sheet has been cleare
   draw_along(tab, "10,10 20,20")
   play_as(tab, "Dash")
   expect shelved(tab) == ["Longer 0", "Star 0", "Longest 0", "Dash 0"]
+}
+
+test "an Edit that turns one sign into another of mine leaves one, in the earlier place" {
+  set_time_limit(120s)
+  tab = open_tab("/?sheet")
+  draw_along(tab, "10,10 40,10")
+  play_as(tab, "Bar")
+  click_along(tab, "40,10")
+  for (path, name) in [(ell_path, "Ell"), ("10,10 40,10 40,40", "Hook")] {
+    for label in ["Draw your own", "Clear"] { tab.click(label) }
+    draw_along(tab, path)
+    play_as(tab, name)
+  }
+
+  for label in ["Edit Hook", "Erase"] { tab.click(label) }
+  draw_along(tab, "40,25")
+  tab.click("Play it")
+  expect shelved(tab) == ["Hook 3", "Ell 0"]
+}
+
+test "Edit forgets that an electrode was placed, if it's at its usual corner" {
+  set_time_limit(120s)
+  tab = open_tab("/?sheet")
+  draw_along(tab, zed_path)
+  tab.click("Place A")
+  draw_along(tab, "10,40")
+  play_as(tab, "Zed")
+  for label in ["Draw your own", "Move"] { tab.click(label) }
+  draw_along(tab, "10,40 15,40")
+  expect electrodes(tab) == "15 40, 40 10"
+
+  for label in ["Undo", "Edit Zed", "Move"] { tab.click(label) }
+  draw_along(tab, "10,40 15,40")
+  expect electrodes(tab) == "10 10, 40 10"
 }
 
 test "a sign that's renamed shows its name as typed, and keeps its best" {
@@ -149,6 +183,16 @@ test "Edit asks before it replaces a drawing that isn't on the shelf" {
   expect strokes_drawn(tab) == 3 and tab.value("Name") == "Zed" and will_replace_zed(tab)
   tab.click("Undo")
   expect has_the_ell(tab) and not will_replace_zed(tab)
+}
+
+test "after Edit and Play it, Undo brings back the earlier drawing under the edited sign's name" {
+  set_time_limit(120s)
+  tab = shelve_zed()
+  draw_the_ell(tab)
+  for label in ["Edit Zed", "Replace", "Play it", "Draw your own", "Undo"] { tab.click(label) }
+  expect lines_shown(tab) == "5,5 20,5; 20,5 20,20" and on_the_sheet(tab) == (2, "Zed", false)
+  tab.click("Play it")
+  expect shelved(tab) == ["Zed 0", "Zed 0"]
 }
 
 test "Edit doesn't ask about a sheet that's empty or on the shelf, under any name" {

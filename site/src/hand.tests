@@ -1,7 +1,8 @@
 import random
 import test_tabs { BrowserTab, css, open_tab }
 import ./playing {
-  attributes, click_along, drag_along, hold_along, layers, nearly_a_flamingo, point_along,
+  aim_text, attributes, click_along, drag_along, hold_along, layers, nearly_a_flamingo, point_along,
+  press_keys,
 }
 
 with test_tabs
@@ -10,6 +11,15 @@ test "a quick, rough drag lights each stroke, and slipping off the line wastes n
   tab = open_tab("/")
   drag_along(tab, "11,22 9,14 19,3 28,4 33,11 45,12")
   expect layers(tab) == (5, 0) and attributes(tab, ".tip") == "32,10"
+}
+
+test "a press that slips 1 cm is a click where it began, and one that slides 2 cm isn't" {
+  tab = open_tab("/?words=N")
+  drag_along(tab, "11,3 12,3")
+  expect attributes(tab, ".tip") == "11,3"
+  tab.click("Undo")
+  drag_along(tab, "11,3 13,3")
+  expect attributes(tab, ".tip") == "13,3"
 }
 
 test "a drag from another corner jumps there first" {
@@ -110,14 +120,32 @@ test "a finger that finishes the sign isn't still counted as down after Undo" {
 test "the keyboard alone can light a stroke, and bend on bare paper" {
   tab = open_tab("/")
   tab.press_in(css("#board"), "up")
-  expect tab.texts(css("#aim")) == ["14 across, 16 down: lit."]
+  expect aim_text(tab) == "14 across, 16 down: lit."
   tab.press("enter")
   for _ in 0..4 { tab.press("shift+right") }
-  expect tab.texts(css("#aim")) == ["18 across, 16 down: refused."]
+  expect aim_text(tab) == "18 across, 16 down: refused."
   tab.press("shift+down")
-  expect tab.texts(css("#aim")) == ["18 across, 17 down: behind."]
+  expect aim_text(tab) == "18 across, 17 down: behind."
   tab.press("space")
   expect layers(tab) == (1, 1) and attributes(tab, ".tip") == "18,17"
+}
+
+test "the board takes no key with Ctrl, Alt or Meta, and no right click" {
+  tab = open_tab("/?words=N")
+  point_along(tab, "6,6")
+  tab.right_click(css("#board"))
+  expect layers(tab) == (0, 0)
+  tab.hover("Draw it")
+
+  tab.focus(css("#board"))
+  press_keys(tab, "ctrl+up alt+up meta+up")
+  expect aim_text(tab) == ""
+  tab.press("up")
+  expect aim_text(tab) == "6 across, 6 down: lit."
+  press_keys(tab, "ctrl+enter alt+enter meta+enter")
+  expect layers(tab) == (0, 0)
+  tab.press("enter")
+  expect layers(tab) == (1, 0) and attributes(tab, ".tip") == "6,6"
 }
 
 test "a drag that finishes the sign isn't still going after Undo" {

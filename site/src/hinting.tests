@@ -9,7 +9,7 @@ import ./master
 import ./moves
 import ./playing {
   advice_text, amounts, attributes, award, click_along, draw_along, is_lit, lay_out, layers,
-  move_by, play_as, store_jobs, stretches_bent, total,
+  move_by, play_as, prices, store_jobs, stretches_bent, total,
 }
 import ./samples { drawn_sign, sun }
 import ./saved { Job, Jobs }
@@ -218,4 +218,20 @@ test "a saved route is kept if the rest of its save is spoiled, and ignored if i
     expect layers(tab) == (0, 1)
     finish_by_hints(tab)
   }
+}
+
+// An N with one stretch, an older save's bare score, and a route that the master would never
+// choose.
+const saved_n = `{"stops":[{"x":6,"y":6,"is_lit":false}],"best":{"price":5000,"stars":1},`
+  + `"route_stops":[{"x":6,"y":6,"is_lit":false},{"x":6,"y":22,"is_lit":true},`
+  + `{"x":16,"y":22,"is_lit":false},{"x":6,"y":6,"is_lit":true},`
+  + `{"x":16,"y":22,"is_lit":false},{"x":16,"y":6,"is_lit":true}]}`
+
+test "hints follow a saved route, and a dearer finish leaves an older save's price as the best" {
+  tab = open_tab("/")
+  store_jobs(tab, [("“N”", saved_n)])
+  tab.visit("/?words=N")
+  expect prices(tab) == ["$16.00", "$4.00", "$50.00"]
+  for _ in 0..5 { expect_a_hint(tab) }
+  expect is_lit(tab) and prices(tab) == ["$54.90", "$4.00", "$50.00"] and tab.is_disabled("My best")
 }

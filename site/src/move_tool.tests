@@ -7,8 +7,9 @@ import ./draft { Draft, SavedDraft }
 import ./drawing { Drawing }
 import ./geometry { Point, line, point }
 import ./playing {
-  advice_text, attributes, click_along, drag_along, draw_along, draw_zed, electrodes, hold_along,
-  lay_out, layers, lines_shown, open_phone, play_as, point_along, press_keys, prices, shelved,
+  advice_text, aim_text, attributes, click_along, drag_along, draw_along, draw_zed, electrodes,
+  hold_along, lay_out, layers, lines_shown, open_phone, play_as, point_along, press_keys, prices,
+  shelved,
 }
 import ./samples { dashes, sketched, star_path, zed_path }
 
@@ -116,7 +117,7 @@ test "the keyboard alone moves a corner, and its arrows count from the corner" {
   expect shows(tab, "10,10 40,10 10,40 40,45")
 
   press_keys(tab, "shift+left shift+up enter shift+right")
-  expect tab.texts(css("#aim")) == ["41 across, 45 down."]
+  expect aim_text(tab) == "41 across, 45 down."
   tab.press("enter")
   expect shows(tab, "10,10 40,10 10,40 41,45")
 }

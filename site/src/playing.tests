@@ -93,6 +93,9 @@ pub fn stretches_bent(tab: BrowserTab) -> Int {
 
 pub fn advice_text(tab: BrowserTab) -> Text { tab.texts(css("#advice")).join("") }
 
+// What a screen reader is told of the aim, on the board or the sheet.
+pub fn aim_text(tab: BrowserTab) -> Text { tab.texts(css("#aim")).join("") }
+
 // One way to trace the flamingo, all but the last stroke, which goes to 56,69.
 pub const nearly_a_flamingo = """
   14,16 19,14 15,9 10,14 11,22 15,9 19,4 27,4 32,10 31,17 25,25 25,29 29,30 35,25 44,24 53,29 60,41

@@ -1,7 +1,7 @@
 import test_tabs { BrowserTab, css, open_blank_tab, open_tab }
 import ./playing {
-  advice_text, attributes, click_along, draw_along, electrodes, lay_out, open_phone, press_keys,
-  stretches_bent, strokes_drawn,
+  advice_text, aim_text, attributes, click_along, draw_along, electrodes, lay_out, open_phone,
+  press_keys, stretches_bent, strokes_drawn,
 }
 import ./samples { dashes, star_path, zed_path }
 
@@ -86,14 +86,14 @@ test "the keyboard alone can draw, lift the pen, place an electrode and erase" {
   tab.focus(css("#sheet"))
   press_keys(tab, "left enter up up shift+right space escape right enter down enter")
   expect meeting_at(tab, 35, 40) == 1 and meeting_at(tab, 36, 30) == 1 and strokes_drawn(tab) == 2
-  expect tab.texts(css("#aim")) == ["41 across, 35 down: a corner."]
+  expect aim_text(tab) == "41 across, 35 down: a corner."
   tab.press_in("Place A", "enter")
   tab.press_in(css("#sheet"), "enter")
   expect electrodes(tab) == "41 35, 41 30"
 
   tab.press_in("Erase", "enter")
   tab.press_in(css("#sheet"), "left")
-  expect tab.texts(css("#aim")) == ["The stroke from 35 across, 40 down to 36 across, 30 down."]
+  expect aim_text(tab) == "The stroke from 35 across, 40 down to 36 across, 30 down."
   tab.press("enter")
   expect attributes(tab, ".stroke", names: ends) == "41,30,41,35"
 }
