@@ -43,6 +43,13 @@ pub fn Design.has_corner(self, spot: Point) -> Bool {
   @strokes.any(stroke => stroke.line.ends_at(spot))
 }
 
+// The strokes that meet at `corner`, each turned to lead away from it.
+pub fn Design.strokes_from(self, corner: Point) -> List<Line> {
+  @strokes.filter(it => it.line.ends_at(corner)).map(stroke => {
+    if stroke.line.from == corner { stroke.line } else { stroke.line.reversed() }
+  })
+}
+
 // Finds a corner that `way` runs through, other than at its ends.
 pub fn Design.corner_along(self, way: Line) -> Point? {
   for stroke in @strokes {

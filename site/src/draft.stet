@@ -2,8 +2,7 @@
 import json { Json }
 import ./design { Stroke, Tint }
 import ./drawing { Drawing, is_move, sheet_size }
-import ./geometry { Point, line, point }
-import ./moves
+import ./geometry { Point, line }
 import ./spot { Spot }
 
 // How near a stroke the eraser has to be, in centimeters.
@@ -148,12 +147,10 @@ fn Draft.replace_drawing(edit self, take drawing: Drawing) {
 
 // The point that a click stands for: a corner that's near, or else a whole centimeter.
 pub fn Draft.aim(self, pointer: Spot) -> Point {
-  moves.corner_near(@drawing.strokes, pointer) else nearest_point(pointer)
+  pointer.corner_near(@drawing.strokes) else nearest_point(pointer)
 }
 
-pub fn nearest_point(pointer: Spot) -> Point { point(whole(pointer.x), whole(pointer.y)) }
-
-fn whole(centimeters: F64) -> Int { centimeters.round().to_int_clamped(1, sheet_size - 1) }
+pub fn nearest_point(pointer: Spot) -> Point { pointer.nearest_inside(sheet_size, sheet_size) }
 
 // The index of the stroke that the eraser would take.
 pub fn Draft.stroke_near(self, pointer: Spot) -> Size? {

@@ -1,4 +1,5 @@
 import ./design { draw, points }
+import ./geometry { point }
 import ./samples { sketched, star_path, zed_path }
 
 fn electrodes(draft: Draft) -> List<Point> { Electrode.all.filter_map(it => draft.electrode(it)) }

@@ -7,8 +7,7 @@ import ./design { Tint }
 import ./draft { Draft, Electrode, SavedDraft }
 import ./drawing { Flaw, sheet_size }
 import ./drawn { Drawn, Unplayable }
-import ./geometry { Line, Point, line, point }
-import ./moves { Direction }
+import ./geometry { Direction, Line, Point, line, point }
 import ./my_signs
 import ./sign
 import ./spot { Spot }
@@ -164,7 +163,7 @@ pub fn click(at: Spot) {
 }
 
 fn pick_up(at: Spot) {
-  @held = moves.corner_near(@sheet.drawing.strokes, at)
+  @held = at.corner_near(@sheet.drawing.strokes)
   clear_marks()
 }
 

@@ -11,6 +11,13 @@ pub Point is Json
 
 pub fn point(x: Coordinate, y: Coordinate) -> Point { Point { x, y } }
 
+pub table Direction | dx: Int | dy: Int {
+  left              | -1      | 0
+  right             | 1       | 0
+  up                | 0       | -1
+  down              | 0       | 1
+}
+
 pub data Line { from: Point, to: Point }
 pub Line is Json
 

@@ -1,7 +1,7 @@
 // The player's hand on the board: what it's aiming at, and the press that's under way.
+import ./aiming
 import ./bench
-import ./geometry { Point }
-import ./moves { Direction }
+import ./geometry { Direction, Point }
 import ./spot { Spot }
 
 // A press that strays less than this many centimeters is still a click.
@@ -28,7 +28,7 @@ pub fn press(pointer: Int, at: Spot) {
   // Several fingers are more likely a pinch or a palm than a move.
   if @pointers_down.size > 1 { return let_go() }
   @held = Press { pointer, at }
-  @target = moves.aim(bench.work, at)
+  @target = aiming.aim(bench.work, at)
 }
 
 pub fn move(pointer: Int, to: Spot) {
@@ -40,7 +40,7 @@ pub fn move(pointer: Int, to: Spot) {
   }
 
   is_aiming = @held?.stage is none | some(:aiming)
-  @target = if is_aiming { moves.aim(bench.work, to) } else { none }
+  @target = if is_aiming { aiming.aim(bench.work, to) } else { none }
 }
 
 pub fn release(pointer: Int, is_on_board: Bool) {
@@ -69,7 +69,7 @@ pub fn let_go() {
 
 // Dragging from another corner is like lifting a pen, so the tube first goes there.
 fn begin_drag(origin: Spot) -> Stage {
-  corner = moves.corner_near(bench.work.design.strokes, origin) else return :aiming
+  corner = origin.corner_near(bench.work.design.strokes) else return :aiming
   if corner == bench.work.tip() { return :aiming }
   bench.go_to(corner)
   if bench.refused is none { :tracing } else { :spent }
@@ -81,7 +81,7 @@ fn follow(stage: Stage, from: Spot, to: Spot) -> Stage {
   var next_stage = stage
   steps = (from.distance(to) / stride).to_int_clamped(1, 400)
   for step in 1..=steps {
-    corner = moves.dragged_to(bench.work, from.toward(to, F64(step) / F64(steps))) else continue
+    corner = aiming.dragged_to(bench.work, from.toward(to, F64(step) / F64(steps))) else continue
     bench.go_to(corner)
     next_stage = :tracing
   }
@@ -96,7 +96,7 @@ pub fn steer(direction: Direction, is_fine: Bool) {
   @target = if is_fine {
     design.on_sheet(from.x + direction.dx, from.y + direction.dy)
   } else {
-    moves.corner_toward(design, from, direction) else from
+    aiming.corner_toward(design, from, direction) else from
   }
 }
 

@@ -1,15 +1,9 @@
-// What a click, a drag or an arrow key means. Whether it's allowed is for the tube to say.
-import ./design { Design, Stroke, corners_of }
-import ./geometry { Line, Point, distance_squared, largest_coordinate, line }
+// How the tube gets to the point that the player has chosen: lit, or behind the sign. Whether
+// that's allowed is for the tube to say.
+import ./geometry { Line, Point, distance_squared, line }
 import ./jumps { adds_a_jump, is_on_the_way, is_taken, jump }
-import ./spot { Spot }
 import ./touching { stays_on_the_way }
 import ./tube { Layer, Refusal, Tube, are_close, joint }
-
-// How near the pointer has to be, in centimeters.
-const corner_snap = 2.2
-const stroke_snap = 0.9
-const drag_slack = 2.8
 
 // Takes the tube straight to `target`. It glows if unlit strokes lead all the way there, and
 // otherwise it goes behind.
@@ -136,7 +130,7 @@ fn corners_to_light(tube: Tube, target: Point) -> List<Point>? {
     decreases distance_squared(at, target)
 
     ahead = line(at, target)
-    stroke = try strokes_from(tube.design, at)
+    stroke = try tube.design.strokes_from(at)
       .first_where(it => { it.to == target or ahead.passes_through(it.to) })
     if tube.is_lit(stroke) { return none }
     proof stays_on_the_way(tube.tip(), at, stroke.to, target)
@@ -181,65 +175,8 @@ fn only_lengthens(tube: Tube, target: Point) -> Bool {
     and not tube.design.has_corner(tube.tip())
 }
 
-// The strokes that meet at `corner`, each turned to lead away from it.
-fn strokes_from(design: Design, corner: Point) -> List<Line> {
-  design.strokes.filter(it => it.line.ends_at(corner)).map(stroke => {
-    if stroke.line.from == corner { stroke.line } else { stroke.line.reversed() }
-  })
-}
-
 // The corners that can be reached by lighting one stroke.
 pub fn next_corners(tube: Tube) -> List<Point> {
-  ends = strokes_from(tube.design, tube.tip()).map(stroke => stroke.to)
+  ends = tube.design.strokes_from(tube.tip()).map(stroke => stroke.to)
   ends.filter(end => tube.refusal(end, :front) is none)
-}
-
-// The point that a click stands for: a corner, an end of an unlit stroke, or else bare paper.
-pub fn aim(tube: Tube, pointer: Spot) -> Point {
-  design = tube.design
-  if corner_near(design.strokes, pointer) is some(corner) { return corner }
-
-  for stroke in design.strokes.map(it => it.line).sorted_by(it => pointer.distance_to_line(it)) {
-    if pointer.distance_to_line(stroke) > stroke_snap or tube.is_lit(stroke) { continue }
-    ends = [stroke.from, stroke.to].filter(end => end != tube.tip())
-    if ends.min_by(end => pointer.distance(Spot(end))) is some(end) { return end }
-  }
-
-  design.on_sheet(whole(pointer.x), whole(pointer.y))
-}
-
-fn whole(centimeters: F64) -> Int { centimeters.round().to_int_clamped(0, largest_coordinate) }
-
-pub fn corner_near(strokes: [Stroke], pointer: Spot) -> Point? {
-  corner = try corners_of(strokes).min_by(it => pointer.distance(Spot(it)))
-  if pointer.distance(Spot(corner)) <= corner_snap { corner } else { none }
-}
-
-// The corner that a drag has come to, if it has followed an unlit stroke nearly to its end.
-pub fn dragged_to(tube: Tube, pointer: Spot) -> Point? {
-  stroke = try strokes_from(tube.design, tube.tip()).min_by(it => pointer.distance_to_line(it))
-  if tube.is_lit(stroke) or pointer.distance_to_line(stroke) > drag_slack { return none }
-
-  end = Spot(stroke.to)
-  near_enough = min(drag_slack, 0.4 * Spot(stroke.from).distance(end))
-  if pointer.nearest_on(stroke).distance(end) <= near_enough { stroke.to } else { none }
-}
-
-pub table Direction | dx: Int | dy: Int {
-  left              | -1      | 0
-  right             | 1       | 0
-  up                | 0       | -1
-  down              | 0       | 1
-}
-
-// The corner that an arrow key goes to. One that's straight ahead beats a nearer one to the side.
-pub fn corner_toward(design: Design, from: Point, direction: Direction) -> Point? {
-  ranked = design.corners().filter_map(corner => {
-    (dx, dy) = (corner.x - from.x, corner.y - from.y)
-    ahead = dx * direction.dx + dy * direction.dy
-    aside = dx * direction.dy - dy * direction.dx
-    if ahead > 0 { some((ahead * ahead + 3 * aside * aside, corner)) } else { none }
-  })
-
-  ranked.min_by(it => it.0).map(it => it.1)
 }

@@ -1,8 +1,7 @@
 // The finished sign, switched on against a brick wall.
 import ./curves { Piece, pieces }
 import ./design { Design }
-import ./geometry { Point }
-import ./moves { Direction }
+import ./geometry { Direction, Point }
 import ./tube { Tube }
 
 pub view Neon(tube: Tube) {
