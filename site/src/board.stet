@@ -4,9 +4,9 @@ import ./advice
 import ./bench
 import ./glass { Glass }
 import ./hand
+import ./input { is_inside, on_paper, take_key }
 import ./marks { Fault, Preview, Tip }
 import ./pattern { Corners, Electrodes, Paper, Pencil }
-import ./spot { Spot }
 import ./tube { Tube }
 
 pub view Board() {
@@ -22,7 +22,7 @@ pub view Board() {
     role="application"
     tabindex="0"
     aria-label="The pattern. Aim with the arrow keys, and press Enter to take the tube there."
-    on.keydown={take_key(event)}
+    on.keydown={if take_key(event) is some(key) { hand.obey(key) }}
     on.touchstart={take_touch(event)}
     on.pointerdown={
       if event.button == 0 {
@@ -62,33 +62,4 @@ fn take_touch(event: BasicEvent) {
   if document.get_element_by_id("board") is some(board) {
     board.focus(focus_visible: false, prevent_scroll: true)
   }
-}
-
-fn take_key(event: KeyEvent) {
-  if event.alt or event.ctrl or event.meta { return }
-  match event.key {
-    "ArrowLeft" => hand.steer(:left, is_fine: event.shift)
-    "ArrowRight" => hand.steer(:right, is_fine: event.shift)
-    "ArrowUp" => hand.steer(:up, is_fine: event.shift)
-    "ArrowDown" => hand.steer(:down, is_fine: event.shift)
-    "Enter" | " " => hand.confirm()
-    "Escape" => hand.let_go()
-    else => return
-  }
-
-  event.prevent_default()
-}
-
-// A sheet of this size is scaled to fit the element, and centered in it.
-pub fn on_paper(across: Int, down: Int, event: PointerEvent) -> Spot {
-  (width, height) = (F64(across), F64(down))
-  scale = min(event.width / width, event.height / height)
-  Spot {
-    x: (event.x - event.width / 2.0) / scale + width / 2.0,
-    y: (event.y - event.height / 2.0) / scale + height / 2.0,
-  }
-}
-
-pub fn is_inside(event: PointerEvent) -> Bool {
-  0.0 <= event.x <= event.width and 0.0 <= event.y <= event.height
 }

@@ -8,6 +8,7 @@ import ./draft { Draft, Electrode, SavedDraft }
 import ./drawing { Flaw, sheet_size }
 import ./drawn { Drawn, Unplayable }
 import ./geometry { Direction, Line, Point, line, point }
+import ./input { Key }
 import ./my_signs
 import ./sign
 import ./spot { Spot }
@@ -124,8 +125,16 @@ pub fn drop_press() {
 
 pub fn aim_at(spot: Spot?) { @pointer = spot }
 
+pub fn obey(key: Key) {
+  match key {
+    :steer(direction, is_fine) => steer(direction, is_fine)
+    :confirm => confirm()
+    :escape => lift_pen()
+  }
+}
+
 // An arrow key moves the aim by a large square, or by one centimeter if `is_fine`.
-pub fn steer(direction: Direction, is_fine: Bool) {
+fn steer(direction: Direction, is_fine: Bool) {
   middle = point(sheet_size / 2, sheet_size / 2)
   from = @pointer.map(it => draft.nearest_point(it)) else @sheet.pen else @held else middle
   step = if is_fine { 1 } else { stride }
@@ -134,7 +143,7 @@ pub fn steer(direction: Direction, is_fine: Bool) {
 }
 
 // Enter clicks at the aim. If that picks up a corner, the arrows then count from the corner.
-pub fn confirm() {
+fn confirm() {
   at = @pointer else return
   was_holding = @held is not none
   click(at)

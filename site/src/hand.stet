@@ -2,6 +2,7 @@
 import ./aiming
 import ./bench
 import ./geometry { Direction, Point }
+import ./input { Key }
 import ./spot { Spot }
 
 // A press that strays less than this many centimeters is still a click.
@@ -89,8 +90,16 @@ fn follow(stage: Stage, from: Spot, to: Spot) -> Stage {
   next_stage
 }
 
+pub fn obey(key: Key) {
+  match key {
+    :steer(direction, is_fine) => steer(direction, is_fine)
+    :confirm => confirm()
+    :escape => let_go()
+  }
+}
+
 // An arrow key moves the aim to the next corner, or by one centimeter if `is_fine`.
-pub fn steer(direction: Direction, is_fine: Bool) {
+fn steer(direction: Direction, is_fine: Bool) {
   design = bench.work.design
   from = @target else bench.work.tip()
   @target = if is_fine {
@@ -100,7 +109,7 @@ pub fn steer(direction: Direction, is_fine: Bool) {
   }
 }
 
-pub fn confirm() {
+fn confirm() {
   if @target is some(target) { bench.go_to(target) }
   let_go()
 }

@@ -1,11 +1,11 @@
 // The sheet that the player draws on, and the tools under it.
 import icons { Icon }
-import ./board { is_inside, on_paper }
 import ./design { Tint, corners_of }
 import ./draft
 import ./drawing { sheet_size }
 import ./easel { Tool }
 import ./geometry { Line, line }
+import ./input { is_inside, on_paper, take_key }
 import ./marks { Rejection, Ring }
 import ./pattern { Electrode, Paper, Segment }
 import ./spot { Spot }
@@ -31,7 +31,7 @@ view DrawingSheet() {
     role="application"
     tabindex="0"
     aria-label="The drawing sheet. Aim with the arrow keys, and press Enter to click there."
-    on.keydown={take_key(event)}
+    on.keydown={if take_key(event) is some(key) { easel.obey(key) }}
     on.pointerdown={
       @pointers_down.add(event.id)
       if event.button == 0 and @pointers_down.size == 1 {
@@ -127,21 +127,6 @@ fn describe_aim(pointer: Spot) -> Text {
   target = if easel.held is none { sheet.aim(pointer) } else { draft.nearest_point(pointer) }
   place = "{target.x} across, {target.y} down"
   if sheet.drawing.has_corner(target) { "{place}: a corner." } else { "{place}." }
-}
-
-fn take_key(event: KeyEvent) {
-  if event.alt or event.ctrl or event.meta { return }
-  match event.key {
-    "ArrowLeft" => easel.steer(:left, is_fine: event.shift)
-    "ArrowRight" => easel.steer(:right, is_fine: event.shift)
-    "ArrowUp" => easel.steer(:up, is_fine: event.shift)
-    "ArrowDown" => easel.steer(:down, is_fine: event.shift)
-    "Enter" | " " => easel.confirm()
-    "Escape" => easel.lift_pen()
-    else => return
-  }
-
-  event.prevent_default()
 }
 
 view Tools() {
