@@ -12,6 +12,7 @@ import ./help { DrawingRules, Rules }
 import ./invoice { Invoice }
 import ./naming { Naming }
 import ./sharing { Sharing }
+import ./sheet_hand
 import ./shelf { Shelf }
 import ./show
 import ./stage { Stage }
@@ -29,7 +30,7 @@ view Page() {
   <div
     class="workshop dark"
     on.keydown={
-      if event.key == "Escape" { easel.let_go() }
+      sheet_hand.overhear(event)
       if @listener.press(event, controls.commands) is some(order) { controls.obey(order) }
     }
   >
@@ -49,7 +50,7 @@ view Drafting() {
   <title>"Draw your own · One Tube Flamingo"</title>
   <main>
     <p id="advice" role="status" class.refused={easel.rejected is not none}>
-      {easel.rejected.map(it => advice.explain_flaw(it.flaw)) else easel.next_step}
+      {easel.rejected.map(it => advice.explain_flaw(it.flaw)) else studio.next_step}
     </p>
     <Studio/>
   </main>

@@ -9,7 +9,7 @@ import ./spot { Spot }
 const wobble = 1.2
 
 // A fast drag arrives as a few long moves, so each is followed in steps of about this length.
-const stride = 0.5
+const drag_step = 0.5
 
 // A drag is `aiming` until it changes the tube. Letting go then makes no further move, so a hand
 // that has slipped off the line doesn't waste any glass.
@@ -18,7 +18,7 @@ type Stage = clicking | aiming | tracing | spent
 data Press { pointer: Int, at: Spot, stage: Stage = :clicking }
 
 pub var target: Point? = none
-var held: Press? = none
+var pressed: Press? = none
 
 // This includes the pointers whose presses have been dropped.
 var pointers_down = Set<Int>()
@@ -28,25 +28,25 @@ pub fn press(pointer: Int, at: Spot) {
 
   // Several fingers are more likely a pinch or a palm than a move.
   if @pointers_down.size > 1 { return let_go() }
-  @held = Press { pointer, at }
+  @pressed = Press { pointer, at }
   @target = aiming.aim(bench.work, at)
 }
 
 pub fn move(pointer: Int, to: Spot) {
-  if @held is some(held) {
-    if held.pointer != pointer { return }
-    if held.stage == :clicking and held.at.distance(to) < wobble { return }
-    stage = if held.stage == :clicking { begin_drag(held.at) } else { held.stage }
-    @held = Press { pointer, at: to, stage: follow(stage, held.at, to) }
+  if @pressed is some(pressed) {
+    if pressed.pointer != pointer { return }
+    if pressed.stage == :clicking and pressed.at.distance(to) < wobble { return }
+    stage = if pressed.stage == :clicking { begin_drag(pressed.at) } else { pressed.stage }
+    @pressed = Press { pointer, at: to, stage: follow(stage, pressed.at, to) }
   }
 
-  is_aiming = @held?.stage is none | some(:aiming)
+  is_aiming = @pressed?.stage is none | some(:aiming)
   @target = if is_aiming { aiming.aim(bench.work, to) } else { none }
 }
 
 pub fn release(pointer: Int, is_on_board: Bool) {
   @pointers_down.swap_remove(pointer)
-  if @held?.pointer != pointer { return }
+  if @pressed?.pointer != pointer { return }
   if is_on_board and @target is some(target) { bench.go_to(target) }
   let_go()
 }
@@ -64,7 +64,7 @@ pub fn forget_pointers() {
 
 // Drops the press, if there is one, without making its move.
 pub fn let_go() {
-  @held = none
+  @pressed = none
   @target = none
 }
 
@@ -80,7 +80,7 @@ fn follow(stage: Stage, from: Spot, to: Spot) -> Stage {
   if stage == :spent or bench.stays_behind { return stage }
 
   var next_stage = stage
-  steps = (from.distance(to) / stride).to_int_clamped(1, 400)
+  steps = (from.distance(to) / drag_step).to_int_clamped(1, 400)
   for step in 1..=steps {
     corner = aiming.dragged_to(bench.work, from.toward(to, F64(step) / F64(steps))) else continue
     bench.go_to(corner)

@@ -5,7 +5,7 @@ import widgets/shortcuts
 import ./bill { three_star_margin, two_star_margin }
 import ./controls
 import ./drawing { most_strokes }
-import ./easel
+import ./sheet_hand
 import ./tube { bend_gap }
 
 pub view Rules() {
@@ -43,7 +43,7 @@ pub view DrawingRules() {
       <circle class="black" cx="20" cy="15" r="1"/>
     </Rule>
     <p class="rule muted">
-      "On the sheet, the arrows aim by {easel.stride} cm, or by 1 cm with Shift. "
+      "On the sheet, the arrows aim by {sheet_hand.arrow_step} cm, or by 1 cm with Shift. "
       "Enter clicks there, and Escape lifts the pen or lets go of a corner."
     </p>
   </section>

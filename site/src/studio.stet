@@ -5,13 +5,23 @@ import ./draft
 import ./drawing { sheet_size }
 import ./easel { Tool }
 import ./geometry { Line, line }
-import ./input { is_inside, on_paper, take_key }
+import ./input { take_key }
 import ./marks { Rejection, Ring }
 import ./pattern { Electrode, Paper, Segment }
+import ./sheet_hand
 import ./spot { Spot }
 
-// A corner that's dragged to the sheet's edge may go this many centimeters past it, and still land.
-const overshoot = 2.2
+// What the page says to do with the tool that's in hand.
+pub live next_step = match easel.tool {
+  :pen if easel.sheet.pen is none => "Click to put the pen down."
+  :pen => "Click to draw a stroke from the pen. Lift it to start somewhere else."
+  :eraser => "Click a stroke to erase it."
+  :move if sheet_hand.held is none => "Click a corner to pick it up, or drag it."
+  :move if sheet_hand.is_dragging => "Let go where the corner should be."
+  :move => "Click where the corner should go."
+  :place_a => "Click the corner where the tube should start."
+  :place_b => "Click the corner where the tube should end."
+}
 
 pub view Studio() {
   <div class="frame"><DrawingSheet/></div>
@@ -19,9 +29,6 @@ pub view Studio() {
 }
 
 view DrawingSheet() {
-  // Several fingers are more likely a pinch or a palm than a click.
-  var pointers_down = Set<Int>()
-
   sheet = easel.sheet
 
   <svg
@@ -31,32 +38,16 @@ view DrawingSheet() {
     role="application"
     tabindex="0"
     aria-label="The drawing sheet. Aim with the arrow keys, and press Enter to click there."
-    on.keydown={if take_key(event) is some(key) { easel.obey(key) }}
-    on.pointerdown={
-      @pointers_down.add(event.id)
-      if event.button == 0 and @pointers_down.size == 1 {
-        easel.press(on_sheet(event))
-      } else {
-        easel.drop_press()
-      }
-    }
-    on.pointerup={
-      if not @pointers_down.swap_remove(event.id) { return }
-      if is_in_reach(event) { easel.release(on_sheet(event)) } else { easel.drop_press() }
-    }
-    on.pointermove={
-      if @pointers_down.has(event.id) { easel.slide(on_sheet(event)) }
-      easel.aim_at(if easel.held is none or is_in_reach(event) { on_sheet(event) } else { none })
-    }
-    on.pointerleave={
-      if @pointers_down.swap_remove(event.id) { easel.drop_press() }
-      easel.aim_at(none)
-    }
+    on.keydown={if take_key(event) is some(key) { sheet_hand.obey(key) }}
+    on.pointerdown={sheet_hand.press(event)}
+    on.pointermove={sheet_hand.move(event)}
+    on.pointerup={sheet_hand.release(event)}
+    on.pointerleave={sheet_hand.leave(event)}
   >
     <Paper/>
     <path class="beyond" d="M-200-200H400V400H-200ZM0 0H{sheet_size}V{sheet_size}H0Z"/>
     for i, stroke in sheet.drawing.strokes key i {
-      is_held = easel.held is some(corner) and stroke.line.ends_at(corner)
+      is_held = sheet_hand.held is some(corner) and stroke.line.ends_at(corner)
       <Segment
         along={stroke.line}
         class="stroke"
@@ -67,11 +58,11 @@ view DrawingSheet() {
     for i, corner in corners_of(sheet.drawing.strokes) key i {
       <Ring at={corner} radius={0.42} class="corner"/>
     }
-    if easel.pointer is some(pointer) { <Aim pointer={pointer}/> }
+    if sheet_hand.aim is some(pointer) { <Aim pointer={pointer}/> }
     if sheet.pen is some(pen) {
       <Ring at={pen} radius={2.2} class="pen" fill={easel.tint.color}/>
     }
-    if easel.held is some(corner) { <Ring at={corner} radius={2.2} class="held"/> }
+    if sheet_hand.held is some(corner) { <Ring at={corner} radius={2.2} class="held"/> }
     for which in draft.Electrode.all {
       spot = sheet.electrode(which) else continue
       <Electrode spot={spot} letter={which.name.upper_ascii()}/>
@@ -79,24 +70,15 @@ view DrawingSheet() {
     if easel.rejected is some(rejected) { <Rejection rejected={rejected}/> }
   </svg>
   <p class="sr-only" id="aim" aria-live="polite">
-    if easel.pointer is some(pointer) { {describe_aim(pointer)} }
+    if sheet_hand.aim is some(pointer) { {describe_aim(pointer)} }
   </p>
-}
-
-fn on_sheet(event: PointerEvent) -> Spot { on_paper(sheet_size, sheet_size, event) }
-
-// Whether letting go here would count as a click.
-fn is_in_reach(event: PointerEvent) -> Bool {
-  at = on_sheet(event)
-  is_near = [at.x, at.y].all(it => -overshoot <= it <= F64(sheet_size) + overshoot)
-  is_inside(event) or (easel.held is not none and is_near)
 }
 
 // What a click would do.
 view Aim(pointer: Spot) {
   sheet = easel.sheet
 
-  if easel.held is some(corner) {
+  if sheet_hand.held is some(corner) {
     target = draft.nearest_point(pointer)
     for i, stroke in sheet.drawing.carried_along(corner, target) key i {
       <Segment along={stroke.line} class="carried" stroke={stroke.tint.color}/>
@@ -124,7 +106,7 @@ fn describe_aim(pointer: Spot) -> Text {
     return "The stroke from {from.x} across, {from.y} down to {to.x} across, {to.y} down."
   }
 
-  target = if easel.held is none { sheet.aim(pointer) } else { draft.nearest_point(pointer) }
+  target = if sheet_hand.held is none { sheet.aim(pointer) } else { draft.nearest_point(pointer) }
   place = "{target.x} across, {target.y} down"
   if sheet.drawing.has_corner(target) { "{place}: a corner." } else { "{place}." }
 }
