@@ -35,8 +35,7 @@ pub fn Draft.begin_edit(edit self, take id: Text) {
   @editing = id
 }
 
-// Returns the key of the sign that was being edited.
-pub fn Draft.end_edit(edit self) -> Text? { @editing.take() }
+pub fn Draft.end_edit(edit self) { @editing = none }
 
 pub fn Draft.electrode(self, which: Electrode) -> Point? {
   claim (result is none) == @drawing.strokes.is_empty()

@@ -3,15 +3,12 @@
 import router
 import storage
 import extra/undo
-import ./collection { Entry }
 import ./design { Tint }
 import ./draft { Draft, Electrode, SavedDraft }
 import ./drawing { Flaw }
-import ./drawn { Drawn, Unplayable }
+import ./drawn { Unplayable }
 import ./geometry { Line, Point, line }
-import ./my_signs
 import ./sheet_hand
-import ./sign
 import ./spot { Spot }
 
 pub table Tool | label: Str | electrode: Electrode? {
@@ -96,38 +93,23 @@ pub fn move_corner(corner: Point, target: Point) {
   change_to(next)
 }
 
-// This ends an Edit too, as emptying the sheet always does.
-pub fn clear() {
-  change_to(Draft(name: @sheet.name))
+// Puts another drawing on the sheet, as one step of Undo, and takes up the pen.
+pub fn start_from(take next: Draft) {
+  change_to(next)
   @tool = :pen
 }
 
-pub fn edit_sign(entry: Entry) {
-  var next = entry.sign.to_sheet()
-  next.begin_edit(entry.id)
-  change_to(next)
-  @tool = :pen
+// This ends an Edit too, as emptying the sheet always does.
+pub fn clear() { start_from(Draft(name: @sheet.name)) }
 
-  // On a phone, the sign's Edit button is below the sheet.
-  if @is_open { Window.scroll_into_view("sheet") } else { router.push("/?sheet") }
+pub fn end_edit() {
+  @sheet.end_edit()
+  after_change()
 }
 
 pub fn rename(name: Str) {
   @sheet.name = name
   after_change()
-}
-
-// Opens the drawing as a sign, or else says why it can't be one.
-pub fn play() {
-  {
-    drawn = Drawn.from_sheet(@sheet)
-    _ = sign.of_drawn(drawn)
-    my_signs.keep(drawn, replacing: @sheet.end_edit())
-    after_change()
-    router.push(sign.address_of(drawn))
-  } catch reason {
-    @unplayable = reason
-  }
 }
 
 pub fn step_back() {
@@ -161,6 +143,8 @@ fn after_change() {
   clear_marks()
   @kept.set(@sheet.saved())
 }
+
+pub fn mark_unplayable(reason: Unplayable) { @unplayable = reason }
 
 pub fn clear_refusal() { @rejected = none }
 

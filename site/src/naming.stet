@@ -2,10 +2,11 @@
 import icons { Icon }
 import ./drawing { most_strokes }
 import ./easel
+import ./editing
 import ./my_signs
 
 pub view Naming() {
-  <form aria-label="Your sign" on.submit={easel.play()}>
+  <form aria-label="Your sign" on.submit={editing.play()}>
     <h2>"Your sign"</h2>
     <p id="count">"{easel.sheet.drawing.strokes.size} of {most_strokes} strokes"</p>
     <label>

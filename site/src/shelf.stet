@@ -6,6 +6,7 @@ import ./bench
 import ./collection { Entry }
 import ./design { Design }
 import ./easel
+import ./editing
 import ./lettering
 import ./my_signs
 import ./pattern { Segment }
@@ -65,7 +66,7 @@ view MySign(entry: Entry) {
       <button
         class="ghost small"
         aria-label="Edit {entry.sign.name}"
-        on.click={edit_if_sure(entry)}
+        on.click={editing.edit_if_sure(entry)}
       >
         "Edit"
       </button>
@@ -78,22 +79,6 @@ view MySign(entry: Entry) {
       </button>
     </div>
   </li>
-}
-
-action edit_if_sure(entry: Entry) {
-  skip if running
-
-  if collection.is_only_copy(easel.sheet, my_signs.shown) {
-    is_sure = await dialog.confirm(
-      "Replace your drawing?",
-      detail: "The one on the sheet isn't on your shelf, and “{entry.sign.name}” will take its place.",
-      accept: "Replace",
-      is_destructive: true,
-    )
-    if not is_sure { return }
-  }
-
-  easel.edit_sign(entry)
 }
 
 action delete_if_sure(entry: Entry) {
