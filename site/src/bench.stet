@@ -55,7 +55,7 @@ task follow_address {
 // Takes up the saved tube, if it isn't the one in hand, with a step of Undo for each lit stretch
 // and each jump.
 fn load() {
-  restored = @job.restore(@chosen.design)
+  restored = saved.restore(@job.stops, @chosen.design)
   if restored == @work { return }
   @history.clear()
   for count in 0..restored.stretches.size {
@@ -66,19 +66,16 @@ fn load() {
   clear_marks()
 }
 
-fn save() {
-  (key, tube) = (@chosen.key, @work)
-  @jobs.change(it => it.by_title.get_or_insert(key, Job {}).note(tube))
-}
-
-fn save_route(route: Tube) {
+// Changes the chosen sign's saved job. If another tab saves meanwhile, the change is made again on
+// top of that, so it can't read a var.
+fn change_job(make_change: fn(edit Job)) {
   key = @chosen.key
-  @jobs.change(it => it.by_title.get_or_insert(key, Job {}).note_route(route))
+  @jobs.change(it => make_change(edit it.by_key.get_or_insert(key, Job {})))
 }
 
 // Forgets a sign's tubes, so that not even Undo can bring one back.
 pub fn forget(key: Str) {
-  @jobs.change(it => _ = it.by_title.swap_remove(key))
+  @jobs.change(it => _ = it.by_key.swap_remove(key))
   if key != @chosen.key { return }
   load()
   @history.clear()
@@ -91,7 +88,7 @@ pub fn stars_for(picture: Picture) -> Rating? {
   job_for(picture.title).score(picture.design(), picture_pars[Int(picture)])?.stars
 }
 
-pub fn job_for(key: Str) -> Job { @jobs.value.by_title.get(key) else Job {} }
+pub fn job_for(key: Str) -> Job { @jobs.value.by_key.get(key) else Job {} }
 
 // Takes the tube to `target`, or else shows why it can't go there.
 pub fn go_to(target: Point) {
@@ -117,7 +114,7 @@ pub fn take_hint() {
     return
   }
 
-  if hint.route != earlier_route { save_route(hint.route) }
+  if hint.route != earlier_route { change_job(it => it.note_route(hint.route)) }
   change_to(hint.next)
 }
 
@@ -146,7 +143,8 @@ fn change_to(take next: Tube) {
 
 fn after_change() {
   clear_marks()
-  save()
+  tube = @work
+  change_job(it => it.note(tube))
 }
 
 fn clear_marks() {

@@ -1,4 +1,5 @@
-// What the browser keeps for each sign.
+// What the browser keeps for each sign. Players' saves have to go on opening, so two fields are
+// written under other names than they have here.
 import json { Json }
 import ./bill { Bill, Rating }
 import ./design { Design }
@@ -15,22 +16,26 @@ pub type Score { pub readonly price: Int, pub readonly stars: Rating, pub readon
   }
 
 // All that older saves kept of a finish. It may have been edited, so read it through `Job.score`.
-pub data Best { price: Size, stars: Int }
-pub Best is Json
+pub data BareScore { price: Size, stars: Int }
+pub BareScore is Json
 
 pub data Job {
+  // The tube that's on the board.
   stops: List<Stop> = [],
-  best: Best? = none,
+  // The page never makes one of these, and drops it once there's a best tube to take its place.
+  bare: BareScore? = none,
+  // The cheapest finished tube.
   best_stops: List<Stop>? = none,
   // The route of the latest hint. A search from partway along it may not find it again.
   route_stops: List<Stop>? = none,
 }
 
-pub Job is Json
+pub Job is Json { bare as "best" }
 
-// Jobs are found by their sign's key, which is the title of a picture or of words.
-pub data Jobs { by_title: Map<Text, Job> = Map() }
-pub Jobs is Json
+// Jobs are found by their sign's key. That's the title of a picture or of words, and for a drawn
+// sign it's `link.key`.
+pub data Jobs { by_key: Map<Text, Job> = Map() }
+pub Jobs is Json { by_key as "by_title" }
 
 // Reads as much of a save as it can, so that one bad value doesn't lose every sign's job.
 pub fn read_jobs(text: Str) -> Jobs? {
@@ -39,7 +44,7 @@ pub fn read_jobs(text: Str) -> Jobs? {
   document = json.parse(text) catch _ { return none }
   var jobs = Jobs {}
   for entry in try document.at("by_title").as_object() {
-    jobs.by_title[entry.name] = salvage(entry.value)
+    jobs.by_key[entry.name] = salvage(entry.value)
   }
 
   jobs
@@ -48,7 +53,7 @@ pub fn read_jobs(text: Str) -> Jobs? {
 // Keeps the stops before the first that can't be read, and each other part if that can be.
 fn salvage(saved: json.Node) -> Job {
   var job = Job {
-    best: saved.at("best").decode<Best?>() catch _ { none },
+    bare: saved.at("best").decode<BareScore?>() catch _ { none },
     best_stops: saved.at("best_stops").decode<List<Stop>?>() catch _ { none },
     route_stops: saved.at("route_stops").decode<List<Stop>?>() catch _ { none },
   }
@@ -90,19 +95,19 @@ fn Job.best_tube(self, design: Design) -> Tube? {
   }
 
   path = try @best_stops
-  tube = Job { stops: path }.restore(design)
+  tube = restore(path, design)
   if tube.stretches.size == path.size and tube.is_finished() { tube } else { none }
 }
 
 // An older save's score. One whose stars couldn't have been earned doesn't count.
 fn Job.bare_score(self) -> Score? {
-  claim (result is not none) == (@best is some(kept) and 1 <= kept.stars <= 3)
+  claim (result is not none) == (@bare is some(kept) and 1 <= kept.stars <= 3)
   claim if result is some(score) {
-    @best is some(kept) and kept.price == score.price and kept.stars == score.stars
+    @bare is some(kept) and kept.price == score.price and kept.stars == score.stars
   }
 
-  best = try @best
-  Score { price: best.price, stars: try Rating.of(best.stars), tube: none }
+  bare = try @bare
+  Score { price: bare.price, stars: try Rating.of(bare.stars), tube: none }
 }
 
 // Saves the tube that's on the board, and keeps it as the best if it's the cheapest finish so far.
@@ -115,8 +120,8 @@ pub fn Job.note(edit self, tube: Tube) {
   }
 
   claim @stops == stops(tube) and @route_stops == old @route_stops
-  claim if is_best { @best_tube(tube.design) == tube and @best is none }
-  claim if not is_best { @best_stops == old @best_stops and @best == old @best }
+  claim if is_best { @best_tube(tube.design) == tube and @bare is none }
+  claim if not is_best { @best_stops == old @best_stops and @bare == old @bare }
 
   // A best tube is never lost, and only gives way to a cheaper one.
   claim if old @best_tube(tube.design) is some(earlier) {
@@ -126,9 +131,9 @@ pub fn Job.note(edit self, tube: Tube) {
 
   @stops = stops(tube)
   if not tube.is_finished() or not @is_beaten_by(tube) { return }
-  proof a_saved_tube_comes_back(tube, Job { stops: stops(tube) }, tube.design)
+  proof a_saved_tube_comes_back(tube, stops(tube), tube.design)
   @best_stops = stops(tube)
-  @best = none
+  @bare = none
 }
 
 // In a tie the earlier tube stays, but a bare price gives way.
@@ -143,24 +148,24 @@ pub fn Job.note_route(edit self, route: Tube) {
   claim @route(route.design) == route
   claim identical(self, Job { ..old self, route_stops: @route_stops })
 
-  proof a_saved_tube_comes_back(route, Job { stops: stops(route) }, route.design)
+  proof a_saved_tube_comes_back(route, stops(route), route.design)
   @route_stops = stops(route)
 }
 
 // If the save has been edited, this may not be finished, and then no hint follows it.
-pub fn Job.route(self, design: Design) -> Tube? { Job { stops: try @route_stops }.restore(design) }
+pub fn Job.route(self, design: Design) -> Tube? { restore(try @route_stops, design) }
 
 // A save may have been edited, or made for an older drawing. So it's bent again under the rules, as
 // far as they allow.
-pub fn Job.restore(self, design: Design) -> Tube {
-  claim result.design == Frozen.of(design) and follows(result, @stops)
-  claim if @stops.get(result.stretches.size) is some(stop) {
+pub fn restore(path: [Stop], design: Design) -> Tube {
+  claim result.design == Frozen.of(design) and follows(result, path)
+  claim if path.get(result.stretches.size) is some(stop) {
     result.refusal(point(stop.x, stop.y), stop.layer()) is not none
   }
 
   var tube = Tube(design)
-  for done, stop in @stops {
-    invariant tube.stretches.size == done and follows(tube, @stops)
+  for done, stop in path {
+    invariant tube.stretches.size == done and follows(tube, path)
 
     tube.extend(point(stop.x, stop.y), stop.layer()) catch _ { break }
   }
@@ -179,11 +184,11 @@ spec fn follows(tube: Tube, path: [Stop]) -> Bool {
   }
 }
 
-pub proof fn a_saved_tube_comes_back(tube: Tube, job: Job, design: Design) {
-  require job.stops == stops(tube) and tube.design == Frozen.of(design)
-  claim job.restore(design) == tube
+pub proof fn a_saved_tube_comes_back(tube: Tube, path: [Stop], design: Design) {
+  require path == stops(tube) and tube.design == Frozen.of(design)
+  claim restore(path, design) == tube
 
-  restored = job.restore(design)
+  restored = restore(path, design)
   count = restored.stretches.size
   prove every i in 0..count { restored.stretches[i] == tube.stretches[i] }
   if count < tube.stretches.size { can_be_bent_again(restored, tube) }

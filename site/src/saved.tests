@@ -2,12 +2,12 @@ import ./samples { plus_sign, traced, whole_plus_sign }
 
 test "a saved tube comes back as it was" {
   tube = traced(whole_plus_sign)
-  expect Job { stops: stops(tube) }.restore(tube.design) == tube
+  expect restore(stops(tube), tube.design) == tube
 }
 
 test "a save is cut off where it breaks a rule" {
   lit_twice = [20, 10, 20].map(x => Stop { x, y: 20, is_lit: true })
-  expect Job { stops: lit_twice }.restore(plus_sign().design) == traced("20,20")
+  expect restore(lit_twice, plus_sign().design) == traced("20,20")
 }
 
 // These are mirror images, of the same price.
@@ -34,7 +34,7 @@ test "a best tube that breaks a rule or isn't finished is ignored, and any finis
   lit_twice = whole + [Stop { x: 20, y: 20, is_lit: true }]
   var job = Job { best_stops: each(List<Stop>(), whole[..6].list(), whole[1..].list(), lit_twice) }
   expect best_of(job) is none
-  expect best_of(Job { ..job, best: Best { price: 900, stars: 2 } })?.price == 900
+  expect best_of(Job { ..job, bare: BareScore { price: 900, stars: 2 } })?.price == 900
 
   job.note(traced(by_the_top))
   expect best_of(job)?.tube == traced(by_the_top)
@@ -43,9 +43,9 @@ test "a best tube that breaks a rule or isn't finished is ignored, and any finis
 test "a bare price stays until a finish at that price or less, and never outranks a tube" {
   tube = traced(whole_plus_sign)
   price = each(3959, 3960, 3961)
-  var job = Job { best: Best { price, stars: 2 } }
+  var job = Job { bare: BareScore { price, stars: 2 } }
   job.note(tube)
   kept = Score { price: 3960, stars: 3, tube }
   expect best_of(job) == if price == 3959 { Score { price, stars: 2, tube: none } } else { kept }
-  expect best_of(Job { best: Best { price: 0, stars: 1 }, best_stops: stops(tube) }) == kept
+  expect best_of(Job { bare: BareScore { price: 0, stars: 1 }, best_stops: stops(tube) }) == kept
 }
