@@ -1,14 +1,18 @@
 // What the page says about the work in hand.
-import ./drawing { Flaw, most_strokes }
+import ./drawing { DrawingRefusal, most_strokes }
 import ./geometry { Line, Point, line }
 import ./moves
-import ./tube { Refusal, Tube, bend_gap }
+import ./tube { TubeRefusal, Tube, bend_gap }
 
-pub data Refused { attempt: Line, reason: Refusal }
+// A move that the tube couldn't make.
+pub data RefusedOnBoard { attempt: Line, reason: TubeRefusal }
+
+// A stroke that couldn't be drawn, or the strokes of a corner that couldn't be moved.
+pub data RefusedOnSheet { attempts: List<Line>, reason: DrawingRefusal }
 
 pub fn centimeters(millimeters: Int) -> Text { "{millimeters / 10}.{millimeters % 10} cm" }
 
-pub fn Refused.explanation(self) -> Text {
+pub fn RefusedOnBoard.explanation(self) -> Text {
   match @reason {
     :too_close(bend, other) => {
       gap = centimeters(line(other, bend).millimeters())
@@ -21,6 +25,20 @@ pub fn Refused.explanation(self) -> Text {
     :already_lit => "That stroke is already lit."
     :off_the_drawing => "Only the drawing's own strokes can glow."
     :off_the_sheet => "The tube has to stay on the sheet."
+  }
+}
+
+pub fn RefusedOnSheet.explanation(self) -> Text {
+  match @reason {
+    :too_close(one, other) if one == other =>
+      "There's already a corner there, and corners need {bend_gap} cm between them."
+    :too_close(one, other) => {
+      gap = centimeters(line(one, other).millimeters())
+      "Too tight: the two marked corners would be {gap} apart, and they need {bend_gap} cm."
+    }
+    :in_the_way(_) => "The marked stroke is in the way. Strokes can only meet where both end."
+    :too_many(count) => "That would make {count} strokes, and a sign can have {most_strokes}."
+    :bad_stroke(_) => "A stroke has to join two points on the sheet."
   }
 }
 
@@ -49,20 +67,5 @@ pub fn describe_aim(tube: Tube, target: Point, stays_behind: Bool) -> Text {
     some(:front) => "{place}: lit."
     some(:rear) => "{place}: behind."
     none => "{place}: refused."
-  }
-}
-
-// Why a stroke couldn't be drawn, or a corner couldn't be moved.
-pub fn explain_flaw(flaw: Flaw) -> Text {
-  match flaw {
-    :too_close(one, other) if one == other =>
-      "There's already a corner there, and corners need {bend_gap} cm between them."
-    :too_close(one, other) => {
-      gap = centimeters(line(one, other).millimeters())
-      "Too tight: the two marked corners would be {gap} apart, and they need {bend_gap} cm."
-    }
-    :in_the_way(_) => "The marked stroke is in the way. Strokes can only meet where both end."
-    :too_many(count) => "That would make {count} strokes, and a sign can have {most_strokes}."
-    :bad_stroke(_) => "A stroke has to join two points on the sheet."
   }
 }

@@ -49,8 +49,8 @@ view Page() {
 view Drafting() {
   <title>"Draw your own · One Tube Flamingo"</title>
   <main>
-    <p id="advice" role="status" class.refused={easel.rejected is not none}>
-      {easel.rejected.map(it => advice.explain_flaw(it.flaw)) else studio.next_step}
+    <p id="advice" role="status" class.refused={easel.refused is not none}>
+      {easel.refused.map(it => it.explanation()) else studio.next_step}
     </p>
     <Studio/>
   </main>

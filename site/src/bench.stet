@@ -2,7 +2,7 @@
 import router
 import storage
 import extra/undo
-import ./advice { Refused }
+import ./advice { RefusedOnBoard }
 import ./bill { Bill, Rating, price_of }
 import ./geometry { Point, line }
 import ./hint { hint_for }
@@ -38,7 +38,7 @@ pub live best = @job.score(@chosen.design, @par)
 pub var work = Tube(@chosen.design)
 pub live price = Bill(@work.stretches).total()
 pub var history = undo.History<Tube>.new()
-pub var refused: Refused? = none
+pub var refused: RefusedOnBoard? = none
 
 // If this is on, the next move goes behind even along an unlit stroke.
 pub var stays_behind = false
@@ -94,7 +94,7 @@ pub fn job_for(key: Str) -> Job { @jobs.value.by_key.get(key) else Job {} }
 pub fn go_to(target: Point) {
   if @work.is_finished() or target == @work.tip() { return }
   next = moves.reach(@work, target, stays_behind: @stays_behind) catch reason {
-    @refused = Refused { attempt: line(@work.tip(), target), reason }
+    @refused = RefusedOnBoard { attempt: line(@work.tip(), target), reason }
     return
   }
 

@@ -1,11 +1,11 @@
-// The sheet that the player bends the tube on.
+// The board that the player bends the tube on.
 import browser
 import ./advice
 import ./bench
 import ./glass { Glass }
 import ./hand
 import ./input { is_inside, on_paper, take_key }
-import ./marks { Fault, Preview, Tip }
+import ./marks { BoardMarks, Preview, Tip }
 import ./pattern { Corners, Electrodes, Paper, Pencil }
 import ./tube { Tube }
 
@@ -34,20 +34,20 @@ pub view Board() {
     on.pointercancel={hand.let_go()}
     on.pointerleave={hand.leave(event.id)}
   >
-    <Sheet tube={tube}/>
+    <TubeOnPattern tube={tube}/>
     if hand.target is some(target) and target != tube.tip() {
       <Preview tube={tube} target={target} stays_behind={bench.stays_behind}/>
     }
     <Tip tube={tube}/>
     <Electrodes design={design}/>
-    if bench.refused is some(refused) { <Fault refused={refused}/> }
+    if bench.refused is some(refused) { <BoardMarks refused={refused}/> }
   </svg>
   <p class="sr-only" id="aim" aria-live="polite">
     if hand.target is some(target) { {advice.describe_aim(tube, target, bench.stays_behind)} }
   </p>
 }
 
-pub view Sheet(tube: Tube) {
+pub view TubeOnPattern(tube: Tube) {
   <Paper/>
   <Pencil tube={tube}/>
   <Glass tube={tube}/>

@@ -50,8 +50,8 @@ pub fn is_only_copy(sheet: Draft, shelf: [Entry]) -> Bool {
 spec fn is_copy(sign: Drawn, sheet: Draft) -> Bool {
   sheet.electrode(:a) == sign.start
     and sheet.electrode(:b) == sign.end
-    and (every stroke in sheet.drawing.strokes { sign.drawing.has_stroke(stroke) })
-    and every stroke in sign.drawing.strokes { sheet.drawing.has_stroke(stroke) }
+    and (every stroke in sheet.drawing.strokes { sign.drawing.has_stroke_in_color(stroke) })
+    and every stroke in sign.drawing.strokes { sheet.drawing.has_stroke_in_color(stroke) }
 }
 
 // Each sign is saved as the code in its address.

@@ -9,7 +9,11 @@ import ./tube { are_close }
 pub const sheet_size = 80
 pub const most_strokes = 80
 
-pub type Flaw = bad_stroke(Line) | too_close(Point, Point) | in_the_way(Line) | too_many(count: Int)
+pub type DrawingRefusal =
+  | bad_stroke(Line)
+  | too_close(Point, Point)
+  | in_the_way(Line)
+  | too_many(count: Int)
 
 pub type Drawing { pub readonly strokes: List<Stroke> }
   claim every stroke in @strokes { is_drawable(stroke.line) }
@@ -50,10 +54,10 @@ pub fn Drawing.new(take strokes: List<Stroke>) -> Drawing {
     if drawing.strokes == old strokes { succeeds }
   }
 
-  claim if fails flaw { is_to_blame(flaw, old strokes) }
+  claim if fails reason { is_to_blame(reason, old strokes) }
 
   if strokes.first_where(it => not is_drawable(it.line)) is some(stroke) {
-    fail Flaw.bad_stroke(stroke.line)
+    fail DrawingRefusal.bad_stroke(stroke.line)
   }
 
   for done, a in strokes {
@@ -62,7 +66,9 @@ pub fn Drawing.new(take strokes: List<Stroke>) -> Drawing {
     }
 
     for b in strokes {
-      if crowded_ends(a.line, b.line) is some((one, other)) { fail Flaw.too_close(one, other) }
+      if crowded_ends(a.line, b.line) is some((one, other)) {
+        fail DrawingRefusal.too_close(one, other)
+      }
     }
   }
 
@@ -74,17 +80,19 @@ pub fn Drawing.new(take strokes: List<Stroke>) -> Drawing {
     for i in 0..j {
       invariant every m in 0..i { not collide(strokes[m].line, strokes[j].line) }
 
-      if collide(strokes[i].line, strokes[j].line) { fail Flaw.in_the_way(strokes[i].line) }
+      if collide(strokes[i].line, strokes[j].line) {
+        fail DrawingRefusal.in_the_way(strokes[i].line)
+      }
     }
   }
 
-  if strokes.size > most_strokes { fail Flaw.too_many(strokes.size) }
+  if strokes.size > most_strokes { fail DrawingRefusal.too_many(strokes.size) }
   Drawing { strokes }
 }
 
 // Strokes that keep the rules are never refused, and what's marked really breaks one.
-spec fn is_to_blame(flaw: Flaw, strokes: [Stroke]) -> Bool {
-  match flaw {
+spec fn is_to_blame(reason: DrawingRefusal, strokes: [Stroke]) -> Bool {
+  match reason {
     :bad_stroke(line) => strokes.any(it => it.line == line) and not is_drawable(line)
     :too_close(one, other) => one != other
       and are_close(one, other)
@@ -101,14 +109,14 @@ pub fn Drawing.has_corner(self, spot: Point) -> Bool { @strokes.any(it => it.lin
 
 // Whether it has each of the other's strokes, in the same color, whichever way it was drawn.
 pub fn Drawing.includes(self, other: Drawing) -> Bool {
-  claim result == every stroke in other.strokes { @has_stroke(stroke) }
+  claim result == every stroke in other.strokes { @has_stroke_in_color(stroke) }
 
   other.strokes.all(theirs => {
     @strokes.any(ours => ours.line.matches(theirs.line) and ours.tint == theirs.tint)
   })
 }
 
-pub spec fn Drawing.has_stroke(self, stroke: Stroke) -> Bool {
+pub spec fn Drawing.has_stroke_in_color(self, stroke: Stroke) -> Bool {
   any it in @strokes {
     it.tint == stroke.tint and it.line.ends_at(stroke.line.from) and it.line.ends_at(stroke.line.to)
   }
@@ -116,14 +124,14 @@ pub spec fn Drawing.has_stroke(self, stroke: Stroke) -> Bool {
 
 // The drawing with one more stroke, which is joined to those that it meets.
 pub fn Drawing.with_stroke(self, stroke: Stroke) -> Drawing {
-  if not is_drawable(stroke.line) { fail Flaw.bad_stroke(stroke.line) }
+  if not is_drawable(stroke.line) { fail DrawingRefusal.bad_stroke(stroke.line) }
   pieces = splitting.join(@strokes, stroke)
-  Drawing(pieces.map(it => it.stroke)) catch flaw {
-    :in_the_way(line) = flaw else fail flaw
+  Drawing(pieces.map(it => it.stroke)) catch reason {
+    :in_the_way(line) = reason else fail reason
 
     // Nothing is split after all, so it's the whole stroke that has to be marked.
     piece = pieces.first_where(it => it.stroke.line == line) else panic("a piece was lost")
-    fail Flaw.in_the_way(piece.cut_from)
+    fail DrawingRefusal.in_the_way(piece.cut_from)
   }
 }
 
@@ -153,26 +161,26 @@ pub fn Drawing.with_corner_moved(self, from: Point, to: Point) -> Drawing {
 
   // This also refuses a spot that's right on another corner, where a stroke could vanish.
   if corners_of(@strokes).first_where(it => it != from and are_close(it, to)) is some(other) {
-    fail Flaw.too_close(other, to)
+    fail DrawingRefusal.too_close(other, to)
   }
 
   prove every spot: Point {
     if @has_corner(spot) and spot != from { not are_close(spot, to) }
   }
 
-  Drawing(@strokes.map(it => carried(it, from, to))) catch flaw {
+  Drawing(@strokes.map(it => carried(it, from, to))) catch reason {
     // That was the only way for two corners to be too near.
-    if flaw is :too_close(one, other) {
+    if reason is :too_close(one, other) {
       prove one == to or (one != from and @has_corner(one))
       prove other == to or (other != from and @has_corner(other))
       prove false
     }
 
-    :in_the_way(blamed) = flaw else fail flaw
+    :in_the_way(blamed) = reason else fail reason
 
     // Of two strokes that would meet, it's the one that stays put that's in the way.
     staying = @strokes.first_where(it => not it.line.ends_at(from) and collide(blamed, it.line))
-    fail Flaw.in_the_way(staying?.line else blamed)
+    fail DrawingRefusal.in_the_way(staying?.line else blamed)
   }
 }
 

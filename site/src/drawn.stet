@@ -10,7 +10,7 @@ pub const longest_name = 20
 
 pub type Unplayable =
   | unreadable
-  | breaks_a_rule(drawing.Flaw)
+  | breaks_a_rule(drawing.DrawingRefusal)
   | no_strokes
   | bad_name
   | electrode_adrift

@@ -3,11 +3,11 @@
 import router
 import storage
 import extra/undo
+import ./advice { RefusedOnSheet }
 import ./design { Tint }
 import ./draft { Draft, Electrode, SavedDraft }
-import ./drawing { Flaw }
 import ./drawn { Unplayable }
-import ./geometry { Line, Point, line }
+import ./geometry { Point, line }
 import ./sheet_hand
 import ./spot { Spot }
 
@@ -19,8 +19,6 @@ pub table Tool | label: Str | electrode: Electrode? {
   place_b      | "Place B"  | :b
 }
 
-pub data Rejected { attempts: List<Line>, flaw: Flaw }
-
 pub live is_open = router.query("sheet") is not none
 
 live kept = storage.slot("draft", SavedDraft {}, on.outside_change: load())
@@ -29,7 +27,7 @@ pub var sheet = @kept.value.restore()
 pub var history = undo.History<Draft>.new()
 pub var tool = Tool.pen
 pub var tint = Tint.pink
-pub var rejected: Rejected? = none
+pub var refused: RefusedOnSheet? = none
 pub var unplayable: Unplayable? = none
 
 task start_afresh_on_opening {
@@ -73,8 +71,8 @@ pub fn use_tool(at: Spot) {
   } else if @tool == :eraser {
     if next.stroke_near(at) is some(index) { next.erase(index) }
   } else {
-    next.draw_to(target, @tint) catch flaw {
-      @rejected = Rejected { attempts: [line(next.pen else target, target)], flaw }
+    next.draw_to(target, @tint) catch reason {
+      @refused = RefusedOnSheet { attempts: [line(next.pen else target, target)], reason }
       return
     }
   }
@@ -84,9 +82,9 @@ pub fn use_tool(at: Spot) {
 
 pub fn move_corner(corner: Point, target: Point) {
   var next = @sheet
-  next.move_corner(corner, target) catch flaw {
+  next.move_corner(corner, target) catch reason {
     attempts = next.drawing.carried_along(corner, target).map(it => it.line)
-    @rejected = Rejected { attempts, flaw }
+    @refused = RefusedOnSheet { attempts, reason }
     return
   }
 
@@ -146,7 +144,7 @@ fn after_change() {
 
 pub fn mark_unplayable(reason: Unplayable) { @unplayable = reason }
 
-pub fn clear_refusal() { @rejected = none }
+pub fn clear_refusal() { @refused = none }
 
 pub fn clear_marks() {
   clear_refusal()

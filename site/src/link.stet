@@ -118,7 +118,7 @@ fn from_bytes(bytes: [u8]) -> Drawn {
   }
 
   name = bytes[name_at..].utf8() else fail Unplayable.unreadable
-  drawing = Drawing(strokes) catch flaw { fail Unplayable.breaks_a_rule(flaw) }
+  drawing = Drawing(strokes) catch reason { fail Unplayable.breaks_a_rule(reason) }
   Drawn(name, drawing, point_at(bytes, 1), point_at(bytes, 3))
 }
 

@@ -1,6 +1,5 @@
-// What's drawn over the glass: where the tube can go, and why it couldn't.
-import ./advice { Refused }
-import ./easel { Rejected }
+// What's drawn over the glass or the drawing: where the tube can go, and why something was refused.
+import ./advice { RefusedOnBoard, RefusedOnSheet }
 import ./geometry { Point, line }
 import ./moves
 import ./pattern { Segment }
@@ -31,7 +30,7 @@ pub view Preview(tube: Tube, target: Point, stays_behind: Bool) {
   </g>
 }
 
-pub view Fault(refused: Refused) {
+pub view BoardMarks(refused: RefusedOnBoard) {
   <g class="fault">
     <Segment along={refused.attempt} class="attempt"/>
     match refused.reason {
@@ -47,11 +46,10 @@ pub view Fault(refused: Refused) {
   </g>
 }
 
-// The same marks, for a stroke that couldn't be drawn or a corner that couldn't be moved.
-pub view Rejection(rejected: Rejected) {
+pub view SheetMarks(refused: RefusedOnSheet) {
   <g class="fault">
-    for i, attempt in rejected.attempts key i { <Segment along={attempt} class="attempt"/> }
-    match rejected.flaw {
+    for i, attempt in refused.attempts key i { <Segment along={attempt} class="attempt"/> }
+    match refused.reason {
       :too_close(one, other) => <Crowded bend={other} other={one}/>
       :in_the_way(stroke) => {
         <Segment along={stroke} class="halo"/>

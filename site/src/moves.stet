@@ -3,7 +3,7 @@
 import ./geometry { Line, Point, distance_squared, line }
 import ./jumps { adds_a_jump, is_on_the_way, is_taken, jump }
 import ./touching { stays_on_the_way }
-import ./tube { Layer, Refusal, Tube, are_close, joint }
+import ./tube { Layer, TubeRefusal, Tube, are_close, joint }
 
 // Takes the tube straight to `target`. It glows if unlit strokes lead all the way there, and
 // otherwise it goes behind.
@@ -64,7 +64,7 @@ pub fn reach(take tube: Tube, target: Point, stays_behind: Bool = false) -> Tube
 }
 
 // If several pieces of a jump would be refused, a crowded bend on bare paper is the one to mark.
-fn first_to_show(tube: Tube, target: Point, reason: Refusal) -> Refusal {
+fn first_to_show(tube: Tube, target: Point, reason: TubeRefusal) -> TubeRefusal {
   if tube.design.has_corner(target) { return reason }
   if reason is :too_close(bend, _) and bend == target { return reason }
   if tube.refusal(target, :rear) is some(:too_close(bend, other)) { return :too_close(bend, other) }

@@ -15,14 +15,14 @@ test "a move lights the unlit strokes that it follows, and a jump or a repeat go
 
 test "going a little further in a straight line isn't a bend, but turning is" {
   expect reach(traced("~10,10"), point(10, 9)) == traced("~10,9")
-  expect reach(traced("~10,10"), point(11, 9)) fails Refusal.too_close(_, _)
+  expect reach(traced("~10,10"), point(11, 9)) fails TubeRefusal.too_close(_, _)
 }
 
 test "lengthening a jump adds a join at each corner, and never removes one" {
   expect reach(traced("~20,20"), point(25, 20)) == traced("~20,20 ~25,20")
   expect reach(traced("~15,20"), point(25, 20)) == traced("~20,20 ~25,20")
   expect reach(traced("~20,20 ~25,20"), point(26, 20)) == traced("~20,20 ~26,20")
-  expect reach(traced("~30,20"), point(32, 20)) fails Refusal.too_close(_, _)
+  expect reach(traced("~30,20"), point(32, 20)) fails TubeRefusal.too_close(_, _)
 
   // An older save may have a jump with no joins.
   expect reach(traced("~25,20"), point(26, 20)) == traced("~20,20 ~26,20")
@@ -36,9 +36,9 @@ test "on HI, a jump to the I's left foot is the same tube with a stop on bare pa
 }
 
 test "a jump under two corners that are 2 cm apart blames them, unless its own end is crowded" {
-  corners = Refusal.too_close(point(32, 20), point(30, 20))
+  corners = TubeRefusal.too_close(point(32, 20), point(30, 20))
   expect reach(plus_sign(), point(35, 20)) fails reason and reason == corners
-  own_end = Refusal.too_close(point(34, 20), point(32, 20))
+  own_end = TubeRefusal.too_close(point(34, 20), point(32, 20))
   expect reach(plus_sign(), point(34, 20)) fails reason and reason == own_end
 }
 
@@ -48,7 +48,7 @@ fn corners_under(tube: Tube, target: Point) -> List<Point> {
   under.sorted_by(it => distance_squared(tube.tip(), it))
 }
 
-type Outcome = made(Tube) | refused(Refusal)
+type Outcome = made(Tube) | refused(TubeRefusal)
 
 fn go_behind(take tube: Tube, stops: [Point]) -> Outcome {
   for stop in stops {
@@ -122,12 +122,12 @@ test "a move goes behind all the way if only a later stroke on it is lit" {
   tube = traced("20,20 ~30,20")
   expect reach(traced("20,20 20,10 ~30,20"), point(10, 20))
     == traced("20,20 20,10 ~30,20 ~20,20 ~10,20")
-  expect reach(tube, point(10, 20)) fails Refusal.runs_into(_)
+  expect reach(tube, point(10, 20)) fails TubeRefusal.runs_into(_)
 }
 
 test "a move along several strokes blames the bend that's too close, and not its target" {
   tube = Tube(Design { ..plus_sign().design, strokes: draw(:pink, "10,20 20,20 22,20 30,20") })
-  too_close = Refusal.too_close(point(22, 20), point(20, 20))
+  too_close = TubeRefusal.too_close(point(22, 20), point(20, 20))
   expect reach(tube, point(30, 20)) fails reason and reason == too_close
 }
 

@@ -1,7 +1,7 @@
 // The middle of the page, where a sign is bent and then lit.
 import icons { Icon }
 import ./bench
-import ./board { Board, Sheet }
+import ./board { Board, TubeOnPattern }
 import ./neon { Neon }
 import ./pattern { Electrodes }
 import ./show
@@ -61,7 +61,7 @@ view Exhibit(tube: Tube) {
     role="img"
     aria-label="The tube, on its pattern"
   >
-    <Sheet tube={tube}/>
+    <TubeOnPattern tube={tube}/>
     <Electrodes design={design}/>
   </svg>
 }

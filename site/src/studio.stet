@@ -6,7 +6,7 @@ import ./drawing { sheet_size }
 import ./easel { Tool }
 import ./geometry { Line, line }
 import ./input { take_key }
-import ./marks { Rejection, Ring }
+import ./marks { SheetMarks, Ring }
 import ./pattern { Electrode, Paper, Segment }
 import ./sheet_hand
 import ./spot { Spot }
@@ -67,7 +67,7 @@ view DrawingSheet() {
       spot = sheet.electrode(which) else continue
       <Electrode spot={spot} letter={which.name.upper_ascii()}/>
     }
-    if easel.rejected is some(rejected) { <Rejection rejected={rejected}/> }
+    if easel.refused is some(refused) { <SheetMarks refused={refused}/> }
   </svg>
   <p class="sr-only" id="aim" aria-live="polite">
     if sheet_hand.aim is some(pointer) { {describe_aim(pointer)} }

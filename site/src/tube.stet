@@ -11,7 +11,7 @@ pub type Layer = front | rear
 
 pub data Stretch { line: Line, layer: Layer }
 
-pub type Refusal =
+pub type TubeRefusal =
   | off_the_sheet
   | off_the_drawing
   | already_lit
@@ -144,7 +144,7 @@ pub fn Tube.cut_to(take self, count: Size) -> Tube {
   self
 }
 
-pub fn Tube.refusal(self, to: Point, layer: Layer) -> Refusal? {
+pub fn Tube.refusal(self, to: Point, layer: Layer) -> TubeRefusal? {
   claim if result is some(reason) { @is_to_blame(reason, @stretch_to(to, layer)) }
 
   next = @stretch_to(to, layer)
@@ -158,7 +158,7 @@ pub fn Tube.refusal(self, to: Point, layer: Layer) -> Refusal? {
 }
 
 // A fair move is never refused, and what's marked for the player is really in the way.
-spec fn Tube.is_to_blame(self, reason: Refusal, next: Stretch) -> Bool {
+spec fn Tube.is_to_blame(self, reason: TubeRefusal, next: Stretch) -> Bool {
   to = next.line.to
   match reason {
     :off_the_sheet => not @design.covers(to)
