@@ -67,12 +67,12 @@ view Bending() {
   <aside>
     if bench.chosen.drawn is some(drawn) { <Sharing drawn={drawn}/> }
     if bench.work.is_finished() and not show.is_watching {
-      <Verdict price={bench.price} par={bench.par}/>
+      <Verdict price={bench.price} masters_price={bench.masters_price}/>
     }
     <Invoice
       title={if show.is_watching { "The master's bill" } else { "Your bill" }}
       tube={show.on_stage}
-      par={bench.par}
+      masters_price={bench.masters_price}
       best={bench.best?.price}
     />
     <Rules/>

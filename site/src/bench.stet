@@ -29,11 +29,10 @@ pub var chosen = @asked_for
 live jobs = storage.slot("jobs", Jobs {}, from_text: saved.read_jobs, on.outside_change: load())
 live job = job_for(@chosen.key)
 
-// The master's own tube for this design, and its price.
-pub live model = @chosen.model
-pub live par = price_of(@model)
+pub live masters_tube = @chosen.masters_tube
+pub live masters_price = price_of(@masters_tube)
 
-pub live best = @job.score(@chosen.design, @par)
+pub live best = @job.score(@chosen.design, @masters_price)
 
 pub var work = Tube(@chosen.design)
 pub live price = Bill(@work.stretches).total()
@@ -82,10 +81,10 @@ pub fn forget(key: Str) {
 }
 
 // These are worked out as the page is built, so that the shelf's stars don't wait for the master.
-const picture_pars = Picture.all.map(it => price_of(master.finish(Tube(it.design()))))
+const masters_picture_prices = Picture.all.map(it => master.price_for(it.design()))
 
 pub fn stars_for(picture: Picture) -> Rating? {
-  job_for(picture.title).score(picture.design(), picture_pars[Int(picture)])?.stars
+  job_for(picture.title).score(picture.design(), masters_picture_prices[Int(picture)])?.stars
 }
 
 pub fn job_for(key: Str) -> Job { @jobs.value.by_key.get(key) else Job {} }
@@ -109,7 +108,7 @@ pub fn take_hint() {
   // A search can take seconds, and one that has failed would fail again until the tube changes.
   if @is_master_stumped { return }
   earlier_route = @job.route(@chosen.design)
-  hint = hint_for(@work, [@model, earlier_route]) else {
+  hint = hint_for(@work, [@masters_tube, earlier_route]) else {
     @is_master_stumped = true
     return
   }

@@ -83,17 +83,22 @@ pub type Rating = Int where 1 <= it <= 3
 // The master has no price for a sign that it can't finish.
 pub fn stars(price: Int, masters_price: Int?) -> Rating {
   claim if masters_price is none { result == 1 }
-  claim if masters_price is some(par) { (result == 3) == (100 * price <= 105 * par) }
-  claim if masters_price is some(par) and par >= 0 { (result >= 2) == (100 * price <= 120 * par) }
+  claim if masters_price is some(masters) { (result == 3) == (100 * price <= 105 * masters) }
+  claim if masters_price is some(masters) and masters >= 0 {
+    (result >= 2) == (100 * price <= 120 * masters)
+  }
 
-  par = masters_price else return 1
-  if 100 * (price - par) <= three_star_margin * par { return 3 }
-  if 100 * (price - par) <= two_star_margin * par { 2 } else { 1 }
+  masters = masters_price else return 1
+  if 100 * (price - masters) <= three_star_margin * masters { return 3 }
+  if 100 * (price - masters) <= two_star_margin * masters { 2 } else { 1 }
 }
 
-pub proof fn thrift_never_costs_a_star(cheaper: Int, dearer: Int, par: Int) {
-  claim if cheaper <= dearer { stars(cheaper, par) >= stars(dearer, par) }
-  claim if 0 <= cheaper <= par { stars(cheaper, par) == 3 }
+pub proof fn thrift_never_costs_a_star(cheaper: Int, dearer: Int, masters_price: Int) {
+  claim if cheaper <= dearer {
+    stars(cheaper, masters_price) >= stars(dearer, masters_price)
+  }
+
+  claim if 0 <= cheaper <= masters_price { stars(cheaper, masters_price) == 3 }
 }
 
 pub fn dollars(cents: Int) -> Text { "${cents / 100}.{(cents % 100).zero_pad(2)}" }

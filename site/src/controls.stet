@@ -46,7 +46,7 @@ pub view Controls() {
     <button
       class="end"
       class.primary={show.is_watching}
-      disabled={bench.model is none}
+      disabled={bench.masters_tube is none}
       on.click={if show.is_watching { show.stop_watching() } else { show.watch_master() }}
     >
       if show.is_watching { "Back to my tube" } else { <Icon name={icons.play}/>"Show me" }

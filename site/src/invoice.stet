@@ -3,7 +3,7 @@ import ./advice { centimeters }
 import ./bill { Bill, cents_per_bend, cents_per_millimeter, dollars }
 import ./tube { Tube }
 
-pub view Invoice(title: Str, tube: Tube, par: Int?, best: Int?) {
+pub view Invoice(title: Str, tube: Tube, masters_price: Int?, best: Int?) {
   strokes = tube.design.strokes
   lit = strokes.count(it => tube.is_lit(it.line))
   so_far = Bill(tube.stretches)
@@ -24,7 +24,7 @@ pub view Invoice(title: Str, tube: Tube, par: Int?, best: Int?) {
       <dd>{dollars(so_far.for_bends())}</dd>
       <dt class="total">"Total"</dt>
       <dd class="total">{dollars(so_far.total())}</dd>
-      if par is some(price) {
+      if masters_price is some(price) {
         <dt class="muted">"The master's price"</dt>
         <dd class="muted">{dollars(price)}</dd>
       }

@@ -2,6 +2,7 @@
 // for the strokes. Each proposal is then bent from a real Tube, under the same rules as the
 // player's.
 import ./bill { Bill, cents_per_bend }
+import ./design { Design }
 import ./geometry { Point, line }
 import ./jumps { jump }
 import ./tour { Tour }
@@ -39,6 +40,9 @@ pub fn finish(tube: Tube) -> Tube? {
 
   best
 }
+
+// The master's price for a fresh sign. It has none for one that it can't finish.
+pub fn price_for(design: Design) -> Int? { bill.price_of(finish(Tube(design))) }
 
 fn loose_ends(tube: Tube) -> List<End> {
   var ends: List<End> = [End { at: tube.tip(), arriving: tube.stretches.last() }]

@@ -164,5 +164,5 @@ pub proof fn drawn_signs_are_fair(sign: Sign) {
   claim 1 <= design.strokes.size <= 80
   claim is_corner(design, design.start) and is_corner(design, design.end)
   claim design.start != design.end
-  claim sign.model is some(tube) and tube.design == Frozen.of(design) and tube.is_finished()
+  claim sign.masters_tube is some(tube) and tube.design == Frozen.of(design) and tube.is_finished()
 }

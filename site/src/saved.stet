@@ -71,17 +71,17 @@ pub fn stops(tube: Tube) -> List<Stop> {
 }
 
 // The best finish so far. If there's a tube, its price and stars are worked out afresh.
-pub fn Job.score(self, design: Design, par: Int?) -> Score? {
+pub fn Job.score(self, design: Design, masters_price: Int?) -> Score? {
   claim result?.tube == @best_tube(design)
   claim if result is some(score) and score.tube is not none {
-    score.stars == bill.stars(score.price, par)
+    score.stars == bill.stars(score.price, masters_price)
   }
 
   claim if @best_tube(design) is none { result == @bare_score() }
 
   tube = @best_tube(design) else return @bare_score()
   price = Bill(tube.stretches).total()
-  Score { price, stars: bill.stars(price, par), tube }
+  Score { price, stars: bill.stars(price, masters_price), tube }
 }
 
 // A saved best tube counts only if the rules allow all of it, and it finishes the sign.

@@ -50,17 +50,17 @@ pub view Shelf() {
 
 view MySign(entry: Entry) {
   live design = entry.sign.design()
-  live par = my_signs.par_of(entry)
+  live masters_price = my_signs.masters_price_of(entry)
 
   // With this by itself, a move on one sign doesn't have every other's best tube bent again.
   live job = bench.job_for(entry.id)
-  live rating = @job.score(@design, @par)?.stars
+  live rating = @job.score(@design, @masters_price)?.stars
 
   <li>
     <a href={sign.address_of(entry.sign)} aria-current={if bench.chosen.key == entry.id { "page" }}>
       <Thumbnail design={@design} is_fitted={true}/>
       <span class="name">{entry.sign.name}</span>
-      if @par is not none { <Stars rating={@rating}/> }
+      if @masters_price is not none { <Stars rating={@rating}/> }
     </a>
     <div class="actions">
       <button

@@ -8,8 +8,8 @@ var progress: Size? = none
 
 pub live is_watching = @progress is not none
 
-pub live on_stage = match (@progress, bench.model) {
-  (some(count), some(model)) => model.cut_to(count)
+pub live on_stage = match (@progress, bench.masters_tube) {
+  (some(count), some(tube)) => tube.cut_to(count)
   else => bench.work
 }
 
@@ -22,7 +22,7 @@ task stop_at_another_sign {
 pub action watch_master() {
   restart if running
 
-  for count in 0..=(bench.model?.stretches.size else 0) {
+  for count in 0..=(bench.masters_tube?.stretches.size else 0) {
     @progress = count
     await sleep(pace)
   }

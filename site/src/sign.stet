@@ -7,25 +7,25 @@ import ./master
 import ./pictures { Picture }
 import ./tube { Tube }
 
-// Its progress is saved under `key`. The `model` is the master's own tube for it.
+// Its progress is saved under `key`. The master has no tube for a sign that it can't finish.
 pub type Sign {
   pub readonly title: Text,
   pub readonly key: Text,
   pub readonly design: Design,
-  pub readonly model: Tube?,
+  pub readonly masters_tube: Tube?,
   pub readonly drawn: Drawn? = none,
 }
   // A drawn sign is played just as it was drawn, and can be finished.
   claim if @drawn is some(it) {
     @design.strokes == it.drawing.strokes
       and (@design.start, @design.end) == (it.start, it.end)
-      and @model is some(tube)
+      and @masters_tube is some(tube)
       and tube.design == Frozen.of(@design)
       and tube.is_finished()
   }
 
 fn titled(title: Str, design: Design) -> Sign {
-  Sign { title, key: title, design, model: master.finish(Tube(design)) }
+  Sign { title, key: title, design, masters_tube: master.finish(Tube(design)) }
 }
 
 pub fn of_picture(picture: Picture) -> Sign { titled(picture.title, picture.design()) }
@@ -37,8 +37,8 @@ pub fn of_drawn(drawn: Drawn) -> Sign {
   claim if succeeds { result.drawn == drawn and result.title == drawn.name }
 
   design = drawn.design()
-  model = master.finish(Tube(design)) else fail Unplayable.master_stumped
-  Sign { title: drawn.name, key: link.key(drawn), design, model, drawn }
+  masters_tube = master.finish(Tube(design)) else fail Unplayable.master_stumped
+  Sign { title: drawn.name, key: link.key(drawn), design, masters_tube, drawn }
 }
 
 // An address that names nothing that can be made gets the flamingo. If it holds the `code` of a

@@ -6,7 +6,7 @@ test "the master's tube doesn't depend on a sign's name, colors or order of draw
   outline = "40,10 33,31 11,31 29,43 22,64 40,51 58,64 51,44 69,31 47,31 40,10"
   backward = drawn_sign("{inside}; {outline}", "Rats", tint: :blue)
   (one, other) = (of_drawn(drawn_sign(star_path, "Star")), of_drawn(backward))
-  expect one.key == other.key and one.model?.stretches == other.model?.stretches
+  expect one.key == other.key and one.masters_tube?.stretches == other.masters_tube?.stretches
 }
 
 test "an address that's cut short opens the flamingo, and says why" with test_tabs {
