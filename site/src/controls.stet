@@ -1,4 +1,4 @@
-// The buttons under the board, and their shortcuts.
+// The buttons under the board, and the shortcuts for both the board and the drawing sheet.
 import icons { Icon }
 import widgets/shortcuts { Command }
 import ./bench
@@ -14,7 +14,7 @@ pub const commands: List<Command<Order>> = [
   Command { id: Order.hint, label: "Hint", keys: "h" },
 ]
 
-// A key works just when its button does.
+// On the board, a key works just when its button does.
 fn is_available(order: Order) -> Bool {
   if show.is_watching { return false }
   match order {
@@ -25,12 +25,20 @@ fn is_available(order: Order) -> Bool {
 }
 
 pub fn obey(order: Order) {
-  if easel.is_open {
-    if order == :undo { easel.step_back() }
-    if order == :redo { easel.step_forward() }
-    return
-  }
+  if easel.is_open { obey_on_sheet(order) } else { obey_on_board(order) }
+}
 
+// These work even while their buttons are off, since with no step to take they still let go of a
+// corner that's held.
+fn obey_on_sheet(order: Order) {
+  match order {
+    :undo => easel.step_back()
+    :redo => easel.step_forward()
+    :behind | :hint => {}
+  }
+}
+
+fn obey_on_board(order: Order) {
   if not is_available(order) { return }
   match order {
     :undo => bench.step_back()

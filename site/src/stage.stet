@@ -5,6 +5,7 @@ import ./board { Board, TubeOnPattern }
 import ./neon { Neon }
 import ./pattern { Electrodes }
 import ./show
+import ./sign { Sign }
 import ./tube { Tube }
 
 // A design wider than this many centimeters is too small to trace if it's fitted to a phone.
@@ -17,26 +18,31 @@ pub view Stage() {
     } else if show.is_watching {
       <Exhibit tube={show.on_stage}/>
     } else {
-      // A drawn sign is shown whole, as a picture is.
-      is_drawn = bench.chosen.drawn is not none
-      <SlidingBoard width={if is_drawn { widest_on_a_phone } else { show.on_stage.design.width }}/>
+      <SlidingBoard zoom={zoom_on_a_phone(bench.chosen)}/>
     }
   </div>
 }
 
-// On a phone, a wide design is drawn larger than the stage, and a slider moves it along.
-view SlidingBoard(width: Int) {
+// The board's width, in percent of the stage's. A drawn sign is shown whole, as a picture is.
+fn zoom_on_a_phone(sign: Sign) -> Int {
+  if sign.drawn is not none { return 100 }
+  max(100, 100 * sign.design.width / widest_on_a_phone)
+}
+
+// A board that's wider than the stage has a slider to move it along. In a window that's wider than
+// a phone, stage.css fits the board and hides the slider.
+view SlidingBoard(zoom: Int) {
   var percent = 0
 
   <div
     class="slider-frame"
-    style.width="{max(100, 100 * width / widest_on_a_phone)}%"
+    style.width="{zoom}%"
     style.left="{@percent}%"
     style.translate="{-@percent}%"
   >
     <Board/>
   </div>
-  if width > widest_on_a_phone {
+  if zoom > 100 {
     <input type="range" aria-label="Slide the pattern" min="0" max="100" value={edit @percent}/>
   }
 }
