@@ -2,7 +2,7 @@
 import json { Json }
 import ./design { Stroke, Tint }
 import ./drawing { Drawing, is_move, sheet_size }
-import ./geometry { Point, line }
+import ./geometry { Point, largest_coordinate, line, point }
 import ./spot { Spot }
 
 // How near a stroke the eraser has to be, in centimeters.
@@ -57,8 +57,10 @@ pub fn Draft.electrode(self, which: Electrode) -> Point? {
   outermost
 }
 
+// The corner with the least rank gets the electrode. Points rank from the top left and A goes to
+// the bottom left, so the paper is turned over, top to bottom. B's order is the reverse of A's.
 fn rank(which: Electrode, spot: Point) -> Int {
-  from_the_left = spot.x * sheet_size - spot.y
+  from_the_left = point(spot.x, largest_coordinate - spot.y).rank()
   if which == :a { from_the_left } else { -from_the_left }
 }
 

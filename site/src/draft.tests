@@ -1,5 +1,4 @@
 import ./design { draw, points }
-import ./geometry { point }
 import ./samples { sketched, star_path, zed_path }
 
 fn electrodes(draft: Draft) -> List<Point> { Electrode.all.filter_map(it => draft.electrode(it)) }

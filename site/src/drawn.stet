@@ -3,7 +3,7 @@ import unicode
 import ./design { Design, Stroke }
 import ./draft { Draft }
 import ./drawing { Drawing, most_strokes, sheet_size }
-import ./geometry { Line, Point }
+import ./geometry { Line, Point, point_count }
 import ./tube { bend_gap }
 
 pub const longest_name = 20
@@ -58,11 +58,10 @@ fn is_in_order(strokes: [Stroke]) -> Bool {
   }
 }
 
-fn runs_forward(line: Line) -> Bool { place(line.from) < place(line.to) }
+fn runs_forward(line: Line) -> Bool { line.from.rank() < line.to.rank() }
 
-fn rank(line: Line) -> Int { 65536 * place(line.from) + place(line.to) }
-
-fn place(spot: Point) -> Int { 256 * spot.x + spot.y }
+// Every point's rank is under `point_count`, so a line's second end only ever breaks a tie.
+fn rank(line: Line) -> Int { line.from.rank() * point_count + line.to.rank() }
 
 // Takes the parts just as they are, or fails with what's wrong.
 pub fn Drawn.new(take name: Text, take drawing: Drawing, start: Point, end: Point) -> Drawn {

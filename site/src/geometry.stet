@@ -11,6 +11,19 @@ pub Point is Json
 
 pub fn point(x: Coordinate, y: Coordinate) -> Point { Point { x, y } }
 
+const coordinate_count = largest_coordinate + 1
+pub const point_count = coordinate_count * coordinate_count
+
+// Numbers the points from 0, a column at a time from the left, and each column from the top. A step
+// across is worth more than a whole column, so `y` only ever breaks a tie.
+pub fn Point.rank(self) -> Int { @x * coordinate_count + @y }
+
+// Links hold their strokes in this order, so it can't change.
+pub proof fn rank_goes_across_and_then_down(a: Point, b: Point) {
+  claim (a.rank() < b.rank()) == (a.x < b.x or (a.x == b.x and a.y < b.y))
+  claim 0 <= a.rank() < point_count
+}
+
 pub table Direction | dx: Int | dy: Int {
   left              | -1      | 0
   right             | 1       | 0
