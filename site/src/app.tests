@@ -15,6 +15,20 @@ test "the page opens on the flamingo's pattern, with the tip at electrode A" {
   expect tab.is_disabled("Undo") and tab.is_disabled("Start over")
 }
 
+test "the first sign in README.md goes as it says" {
+  tab = open_tab("/")
+  tab.type("Your own words", "L")
+  tab.click("Draw it")
+  expect electrodes(tab) == "6 22, 14 22"
+  click_along(tab, "6,6")
+  expect layers(tab) == (1, 0)
+  click_along(tab, "6,22")
+  expect layers(tab) == (1, 1)
+  click_along(tab, "14,22")
+  expect is_lit(tab) and award(tab) == "3 of 3 stars"
+  expect amounts(tab) == ["$16.00", "$4.00", "$20.00", "$20.00", "$20.00"]
+}
+
 test "clicks light strokes, and send jumps and repeats behind, as the preview says" {
   tab = open_tab("/")
   point_along(tab, "10,14")
