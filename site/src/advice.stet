@@ -2,7 +2,7 @@
 import ./drawing { DrawingRefusal, most_strokes }
 import ./geometry { Line, Point, line }
 import ./moves
-import ./tube { TubeRefusal, Tube, bend_gap }
+import ./tube { Tube, TubeRefusal, bend_gap }
 
 // A move that the tube couldn't make.
 pub data RefusedOnBoard { attempt: Line, reason: TubeRefusal }

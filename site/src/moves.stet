@@ -3,7 +3,7 @@
 import ./geometry { Line, Point, distance_squared, line }
 import ./jumps { adds_a_jump, is_on_the_way, is_taken, jump }
 import ./touching { stays_on_the_way }
-import ./tube { Layer, TubeRefusal, Tube, are_close, joint }
+import ./tube { Layer, Tube, TubeRefusal, are_close, joint }
 
 // Takes the tube straight to `target`. It glows if unlit strokes lead all the way there, and
 // otherwise it goes behind.

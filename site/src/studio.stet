@@ -6,7 +6,7 @@ import ./drawing { sheet_size }
 import ./easel { Tool }
 import ./geometry { Line, line }
 import ./input { take_key }
-import ./marks { SheetMarks, Ring }
+import ./marks { Ring, SheetMarks }
 import ./pattern { Electrode, Paper, Segment }
 import ./sheet_hand
 import ./spot { Spot }
